@@ -1,0 +1,95 @@
+// Describes a header and the arrays that follow it, and works out how much room they need.
+//
+//     open:      fields | counts | starts | array 0 .. spare .. array 1 .. spare ..
+//     finished:  fields | counts | array 0 | array 1
+//
+// The fields are the user's own. Each count and start is a little-endian u32. An empty array takes
+// no room, and needs no padding.
+
+// The size of the largest record, since a header's counts and offsets have 32 bits.
+pub const max_size = 0xffff_ffff
+
+internal const word_size = 4
+
+// The size and alignment of an array's items, in bytes.
+pub data Item { size: u32, align: u32 }
+  where size > 0 and align.is_power_of_two() and size % align == 0
+
+pub type Shape {
+  pub readonly items: List<Item>,
+  pub readonly fields_size: u32,
+
+  // A record has to start at a multiple of this for all of its parts to be aligned.
+  pub readonly align: u32,
+} where items.size > 0 and align.is_power_of_two()
+
+// The counts would make a record of more than max_size bytes.
+pub data TooLarge {}
+
+TooLarge is Shown {
+  fn text(self) -> Text { "a record can't be larger than {max_size} bytes" }
+}
+
+// Describes a record that has an array for each of the items, in that order. Its header begins with
+// fields_size bytes that the package leaves to its user.
+pub fn Shape.new(items: [Item], fields_size: u32 = 0, fields_align: u32 = 1) -> Shape {
+  require items.size > 0, fields_align.is_power_of_two()
+  require Int(fields_size).round_up(word_size) + 2 * word_size * items.size <= max_size
+
+  var align = max(fields_align, word_size)
+  for item in items { align = max(align, item.align) }
+  Shape { items: items.list(), fields_size, align }
+}
+
+internal inline fn Shape.counts_offset(self) -> Size { align_up(@fields_size, word_size) }
+
+internal inline fn Shape.finished_header_size(self) -> Size {
+  @counts_offset() + word_size * @items.size
+}
+
+// The size of an open record's header, and so of the smallest block.
+pub inline fn Shape.header_size(self) -> Size { @counts_offset() + 2 * word_size * @items.size }
+
+// Returns the size of the smallest block that holds an open record with these counts.
+pub fn Shape.block_size(self, counts: [Int]) -> Size fails TooLarge {
+  require counts.size == @items.size, counts.all(count => count >= 0)
+
+  tight_size(@header_size(), @items, array => counts[array])
+}
+
+// Returns the size of a finished record with these counts.
+pub fn Shape.finished_size(self, counts: [Int]) -> Size fails TooLarge {
+  require counts.size == @items.size, counts.all(count => count >= 0)
+
+  tight_size(@finished_header_size(), @items, array => counts[array])
+}
+
+// Returns where the arrays end if they follow a header with no room to spare.
+internal inline fn tight_size(header_size: Size, items: [Item], count_of: fn(Size) -> Int) -> Size {
+  var end = header_size
+  for array, item in items {
+    end = item.end_after(end, item.size_of(count_of(array)))
+    if end > max_size { fail TooLarge {} }
+  }
+
+  end
+}
+
+// Returns how many bytes an array of these items takes.
+internal inline fn Item.size_of(self, count: Int) -> u32 {
+  require count >= 0
+
+  short_count = u32.of(count) else fail TooLarge {}
+  u32.of(u64(short_count) * u64(@size)) else fail TooLarge {}
+}
+
+// Returns where an array of `size` bytes ends, if it starts as soon after `offset` as it can.
+internal inline fn Item.end_after(self, offset: Size, size: Size) -> Size {
+  if size == 0 { offset } else { align_up(offset, @align) + size }
+}
+
+internal inline fn align_up(offset: Size, align: u32) -> Size {
+  require align.is_power_of_two()
+
+  (offset + align - 1) & ~(Int(align) - 1)
+}
