@@ -93,3 +93,9 @@ internal inline fn align_up(offset: Size, align: u32) -> Size {
 
   (offset + align - 1) & ~(Int(align) - 1)
 }
+
+internal inline fn align_down(offset: Size, align: u32) -> Size {
+  require align.is_power_of_two()
+
+  offset & ~(Int(align) - 1)
+}

@@ -1,0 +1,117 @@
+// Open records, whose arrays can still change size, in blocks that the caller provides. Nothing
+// here allocates. A block is any slice of bytes, such as a buffer on the stack or part of an arena.
+//
+// Begin with `init`, and give every later call the same shape. Arrays are numbered from 0, in the
+// order of the shape's items. Offsets and alignments are measured from the start of the block.
+
+pub module
+
+import ./headers
+import ./shapes { align_down, max_size, tight_size }
+import ./slides
+
+pub type Item = shapes.Item
+pub type Shape = shapes.Shape
+pub type TooLarge = shapes.TooLarge
+
+// The record doesn't fit in its block. The smallest block that would do has `size` bytes.
+pub data NeedsBlock { size: Size }
+
+NeedsBlock is Shown {
+  fn text(self) -> Text { "the record needs a block of at least {@size} bytes" }
+}
+
+// Makes the block into a record whose arrays are empty and whose fields are zero.
+pub inline fn init(edit block: [u8], shape: Shape) fails NeedsBlock {
+  require block.size <= max_size
+
+  if block.size < shape.header_size() { fail NeedsBlock { size: shape.header_size() } }
+  block[..shape.header_size()].fill(0)
+}
+
+// Whether the header describes arrays that are aligned, in order and inside the block. That stays
+// true from `init` on, unless the caller writes over the counts or cuts the block short.
+pub inline fn is_intact(block: [u8], shape: Shape) -> Bool {
+  var end = shape.header_size()
+  if not end <= block.size <= max_size { return false }
+  for array, item in shape.items {
+    start = Int(headers.start(block, shape, array))
+    size = u64(headers.count(block, shape, array)) * u64(item.size)
+    if start == 0 and size == 0 { continue }
+    if not end <= start < block.size or align_down(start, item.align) != start { return false }
+    if not 0 < size <= u64(block.size - start) { return false }
+    end = start + Int(size)
+  }
+
+  true
+}
+
+// Returns the part of the header that's the caller's own.
+pub inline fn fields(block: [u8], shape: Shape) -> edit [u8] {
+  require shape.fields_size <= block.size
+
+  block[..shape.fields_size]
+}
+
+pub inline fn count(block: [u8], shape: Shape, array: Size) -> Size {
+  require array < shape.items.size, shape.header_size() <= block.size
+
+  headers.count(block, shape, array)
+}
+
+// Returns where an array starts, or 0 if it's empty. That may change whenever any array grows.
+pub inline fn offset(block: [u8], shape: Shape, array: Size) -> Size {
+  require array < shape.items.size, shape.header_size() <= block.size
+
+  headers.start(block, shape, array)
+}
+
+// Returns the bytes of all of an array's items.
+pub inline fn items(block: [u8], shape: Shape, array: Size) -> edit [u8] {
+  require offset(block, shape, array) + headers.size(block, shape, array) <= block.size
+
+  start = offset(block, shape, array)
+  block[start..start + headers.size(block, shape, array)]
+}
+
+// Gives an array new_count items, by dropping its last ones or adding ones that are all zeros. If
+// it has to, it slides arrays to make room. A call that fails changes nothing.
+pub inline fn resize(edit block: [u8], shape: Shape, array: Size, new_count: Int)
+    fails TooLarge | NeedsBlock {
+  require array < shape.items.size, new_count >= 0, is_intact(block, shape)
+
+  size = shape.items[array].size_of(new_count)
+  old_size = headers.size(block, shape, array)
+  if size == 0 {
+    headers.set_start(edit block, shape, array, 0)
+  } else if size > old_size {
+    if not has_room(block, shape, array, size)
+        and not slides.make_room(edit block, shape, array, size) {
+      fail NeedsBlock { size: needed_size(block, shape, array, new_count) }
+    }
+
+    start = Int(headers.start(block, shape, array))
+    block[start + old_size..start + size].fill(0)
+  }
+
+  headers.set_count(edit block, shape, array, u32(new_count))
+}
+
+// Whether an array already has a place, and can reach `size` bytes there.
+inline fn has_room(block: [u8], shape: Shape, array: Size, size: u32) -> Bool {
+  start = Int(headers.start(block, shape, array))
+  if start == 0 { return false }
+  for other in array + 1..shape.items.size {
+    limit = headers.start(block, shape, other)
+    if limit > 0 { return start + size <= limit }
+  }
+
+  start + size <= block.size
+}
+
+// Returns the size of the smallest block that would hold the record if `array` had new_count items.
+fn needed_size(block: [u8], shape: Shape, array: Size, new_count: Int) -> Size {
+  tight_size(shape.header_size(), shape.items, other => {
+    if other == array { new_count } else { headers.count(block, shape, other) }
+  })
+}

@@ -1,0 +1,147 @@
+// Makes room for a growing array by sliding arrays within their block, moving the fewest bytes.
+//
+// Arrays keep their order, so only a run of neighbors around the growing one ever needs to move.
+// The two arrays that stay on either side of the run are its walls, and the run fits exactly when
+// it fits packed tight between them. So it's enough to try each left wall, and for each one to push
+// arrays to the right until one is already out of the way.
+import ./headers
+import ./shapes { Shape, align_down, align_up }
+
+// The arrays that a growing array pushes to the right, which are those after it and before `wall`.
+data Push {
+  wall: Size,
+
+  // Where the wall starts. If the last array is pushed too, this is the end of the block.
+  limit: Size,
+
+  // How many bytes would be left before the limit, with the arrays packed tight.
+  spare: Size,
+  bytes_moved: Size,
+}
+
+// If `first` is none, the growing array stays where it is. Otherwise it and the arrays from `first`
+// up to it are placed again.
+data Plan { first: Size?, push: Push, bytes_moved: Size }
+
+// Arranges the block so that `array` has `size` bytes of room, which is more than it uses now. The
+// caller then sets its count. Returns false, having changed nothing, if no arrangement has room.
+internal fn make_room(edit block: [u8], shape: Shape, array: Size, size: u32) -> Bool {
+  plan = cheapest_plan(block, shape, array, size) else return false
+  carry_out(edit block, shape, array, plan)
+  true
+}
+
+fn cheapest_plan(block: [u8], shape: Shape, array: Size, size: u32) -> Plan? {
+  var best: Plan? = none, moved_left = headers.size(block, shape, array)
+  if moved_left > 0 {
+    end = Int(headers.start(block, shape, array)) + size
+    if push_right(block, shape, array, end) is some(push) {
+      best = Plan { first: none, push, bytes_moved: push.bytes_moved }
+    }
+  }
+
+  var first = array
+  loop {
+    decreases first
+
+    if best is some(plan) and plan.bytes_moved <= moved_left { return best }
+    while first > 0 and headers.count(block, shape, first - 1) == 0 { first -= 1 }
+
+    var end = left_wall_end(block, shape, first)
+    for other in first..array {
+      end = shape.items[other].end_after(end, headers.size(block, shape, other))
+    }
+
+    if push_right(block, shape, array, shape.items[array].end_after(end, size)) is some(push) {
+      bytes_moved = moved_left + push.bytes_moved
+      is_cheaper = if best is some(plan) { bytes_moved < plan.bytes_moved } else { true }
+      if is_cheaper { best = Plan { first, push, bytes_moved } }
+    }
+
+    if first == 0 { return best }
+    first -= 1
+    moved_left += headers.size(block, shape, first)
+  }
+}
+
+// Works out what has to move if `array` is to end at `array_end`. Returns none if that would push
+// something out of the block.
+inline fn push_right(block: [u8], shape: Shape, array: Size, array_end: Size) -> Push? {
+  var end = array_end, bytes_moved = 0
+  for other in array + 1..shape.items.size {
+    // An empty array starts at 0, so it's never taken for a wall.
+    start = headers.start(block, shape, other)
+    if end <= start {
+      return Push { wall: other, limit: start, spare: start - end, bytes_moved }
+    }
+
+    size = headers.size(block, shape, other)
+    end = shape.items[other].end_after(end, size)
+    bytes_moved += size
+  }
+
+  if end > block.size { return none }
+  Push { wall: shape.items.size, limit: block.size, spare: block.size - end, bytes_moved }
+}
+
+// Returns the end of the header, or of the array before `first`, which mustn't be empty.
+inline fn left_wall_end(block: [u8], shape: Shape, first: Size) -> Size {
+  if first == 0 { return shape.header_size() }
+  headers.start(block, shape, first - 1) + headers.size(block, shape, first - 1)
+}
+
+// In a cheapest plan, the arrays after the growing one all move right, and the rest all move left.
+// Any that didn't could have stayed, for less. So moving them from the walls inward never
+// overwrites an array that has yet to move.
+fn carry_out(edit block: [u8], shape: Shape, array: Size, plan: Plan) {
+  share = spare_share(block, shape, array, plan)
+
+  var limit = plan.push.limit
+  for other in reverse array + 1..plan.push.wall {
+    limit -= share
+    size = headers.size(block, shape, other)
+    if size == 0 { continue }
+    limit = align_down(limit - size, shape.items[other].align)
+    move(edit block, shape, other, limit)
+  }
+
+  first = plan.first else return
+  var end = left_wall_end(block, shape, first) + if first > 0 { share } else { 0 }
+  for other in first..=array {
+    size = headers.size(block, shape, other)
+    if size > 0 or other == array {
+      start = align_up(end, shape.items[other].align)
+      move(edit block, shape, other, start)
+      end = start + size
+    }
+
+    end += share
+  }
+}
+
+// Returns how much spare room to leave after each of the other arrays in the run, and after the
+// left wall. Moving an array costs the same however far it goes, and if these were packed tight,
+// two arrays that grew in turn would move every time. The growing array keeps at least half.
+inline fn spare_share(block: [u8], shape: Shape, array: Size, plan: Plan) -> Size {
+  first = plan.first else array
+  has_left_wall = plan.first is not none and first > 0
+  others = plan.push.wall - first - 1 + Int(has_left_wall)
+  if others == 0 { return 0 }
+
+  // A multiple of every alignment in the run shifts it without adding any padding.
+  var align = shape.items[array].align
+  for other in first..plan.push.wall {
+    if headers.count(block, shape, other) > 0 { align = max(align, shape.items[other].align) }
+  }
+
+  align_down(plan.push.spare / (2 * others), align)
+}
+
+inline fn move(edit block: [u8], shape: Shape, array: Size, to: Size) {
+  size = headers.size(block, shape, array)
+  if size > 0 {
+    block.copy_items(headers.start(block, shape, array), to, size)
+  }
+
+  headers.set_start(edit block, shape, array, to)
+}
