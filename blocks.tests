@@ -1,3 +1,4 @@
+import random
 import ./model { FieldsSize, Kind, Kinds, Model }
 
 const node = shape_of([:word, :pointer, :byte], 2)
@@ -108,4 +109,108 @@ test "arrays stay aligned and whole, and are refused only if they can't fit" (
       overwrite(edit block, shape, edit model, array)
     }
   }
+}
+
+fn sizes(block: [u8], shape: Shape) -> List<Size> {
+  List.filled_by(shape.items.size, array => items(block, shape, array).size)
+}
+
+// Resizes an array, and returns the number of bytes whose array now has another offset.
+fn bytes_moved_by_resize(edit block: [u8], shape: Shape, array: Size, new_count: Int) -> Int {
+  (old_offsets, old_sizes) = (offsets(block, shape), sizes(block, shape))
+  resize(edit block, shape, array, new_count)
+
+  var moved = 0
+  for other, size in sizes(block, shape) {
+    if offset(block, shape, other) != old_offsets[other] { moved += min(size, old_sizes[other]) }
+  }
+
+  moved
+}
+
+// Takes a step in both, and returns whether it ended as it should and moved the least that it
+// could.
+fn takes_best_step(
+  edit block: [u8],
+  shape: Shape,
+  edit model: Model,
+  array: Size,
+  new_count: Int,
+) -> Bool {
+  var wanted = copy model
+  wanted.resize(array, new_count)
+  least = wanted.least_moving(offsets(block, shape), sizes(block, shape), block.size)
+  moved = bytes_moved_by_resize(edit block, shape, array, new_count) catch _ {
+    return least is none and matches(block, shape, model)
+  }
+
+  model = wanted
+  if not matches(block, shape, model) { return false }
+  overwrite(edit block, shape, edit model, array)
+  least == moved
+}
+
+// Puts arrays of bytes wherever the test says, as a start and a count for each.
+fn arranged(shape: Shape, block_size: Size, places: [(Int, Int)]) -> List<u8> {
+  var block = new_block(shape, block_size - shape.header_size())
+  for array, (start, size) in places {
+    headers.set_start(edit block, shape, array, start)
+    headers.set_count(edit block, shape, array, u32(size))
+  }
+
+  block
+}
+
+test "a small array moves itself instead of pushing a large one" {
+  shape = shape_of([:byte, :byte, :byte])
+  var block = arranged(shape, 100, [(24, 10), (40, 2), (42, 50)])
+  expect bytes_moved_by_resize(edit block, shape, 1, 3) == 2
+}
+
+test "a large array pushes a small one instead of moving itself" {
+  shape = shape_of([:byte, :byte, :byte])
+  var block = arranged(shape, 100, [(24, 10), (40, 50), (90, 2)])
+  expect bytes_moved_by_resize(edit block, shape, 1, 51) == 2
+}
+
+test "an array borrows from both sides, and leaves the far ones alone" {
+  shape = shape_of([:byte, :byte, :byte, :byte, :byte])
+  var block = arranged(shape, 100, [(44, 20), (66, 1), (67, 1), (68, 1), (71, 20)])
+  expect bytes_moved_by_resize(edit block, shape, 2, 5) == 3
+  expect offsets(block, shape) == [44, 64, 65, 70, 71]
+}
+
+test "no arrangement would have moved fewer bytes" (kinds: Kinds, room: u8, steps: List<Resize>) {
+  shape = shape_of(kinds)
+  var block = new_block(shape, room), model = Model.new(shape)
+  for step in steps {
+    expect takes_best_step(edit block, shape, edit model, Int(step.pick) % kinds.size, step.count)
+  }
+}
+
+// Generated lists are short, and seldom crowd a block for long.
+test "the same holds through long runs in a crowded block" {
+  set_time_limit(120s)
+  var rng = random.new(each(0..40))
+  kinds = List.filled_by(2 + rng.below(6), _ => Kind.all[rng.below(Kind.all.size)])
+  shape = shape_of(kinds, u32(rng.below(10)))
+  var block = new_block(shape, 40 + rng.below(160)), model = Model.new(shape)
+  for _ in 0..500 {
+    array = rng.below(kinds.size)
+    now = model.count(array)
+    new_count = if rng.below(4) == 0 { rng.below(now + 1) } else { now + 1 + rng.below(3) }
+    expect takes_best_step(edit block, shape, edit model, array, new_count)
+  }
+}
+
+test "arrays that grow in turn don't move each other every time" {
+  var block = new_block(node, 13 * 5000 + 4), moved = 0
+  for new_count in 1..=5000 {
+    for array in 0..3 {
+      moved += bytes_moved_by_resize(edit block, node, array, new_count)
+    }
+  }
+
+  // Packing them tight after each slide would move every byte thousands of times.
+  expect moved < 50 * block.size
 }

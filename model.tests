@@ -65,3 +65,28 @@ pub fn Model.allows(self, offsets: [Size], block_size: Int) -> Bool {
 
   end <= block_size
 }
+
+// Returns the fewest bytes that any arrangement of these arrays would move, given where they were
+// and how large they were. It tries every array at every offset.
+pub fn Model.least_moving(self, offsets: [Size], sizes: [Size], block_size: Int) -> Int? {
+  // The least that it costs for the arrays so far to end by each offset.
+  var costs =
+    List.filled_by(block_size + 1, end => if end < @header_size() { none } else { some(0) })
+  for array, bytes in @arrays {
+    if bytes.is_empty() { continue }
+    var next = List<Int?>(), least: Int? = none
+    for end in 0..=block_size {
+      start = end - bytes.size
+      if start >= 0 and start % @items[array].align == 0 and costs[start] is some(before) {
+        cost = before + if start == offsets[array] { 0 } else { sizes[array] }
+        least = min(cost, least else cost)
+      }
+
+      next.push(least)
+    }
+
+    costs = next
+  }
+
+  costs[block_size]
+}
