@@ -7,7 +7,7 @@
 pub module
 
 import ./headers
-import ./shapes { align_down, max_size, tight_size }
+import ./shapes { align_down, align_up, max_size, tight_size }
 import ./slides
 
 pub type Item = shapes.Item
@@ -76,6 +76,9 @@ pub inline fn items(block: [u8], shape: Shape, array: Size) -> edit [u8] {
 
 // Gives an array new_count items, by dropping its last ones or adding ones that are all zeros. If
 // it has to, it slides arrays to make room. A call that fails changes nothing.
+//
+// After NeedsBlock, either call `resize_into`, or lengthen the block where it is and call this
+// again.
 pub inline fn resize(edit block: [u8], shape: Shape, array: Size, new_count: Int)
     fails TooLarge | NeedsBlock {
   require array < shape.items.size, new_count >= 0, is_intact(block, shape)
@@ -95,6 +98,35 @@ pub inline fn resize(edit block: [u8], shape: Shape, array: Size, new_count: Int
   }
 
   headers.set_count(edit block, shape, array, u32(new_count))
+}
+
+// Does what `resize` does, while it moves the record to another block, such as the larger one that
+// `resize` asked for. Each array is copied once. A call that fails changes nothing.
+pub inline fn resize_into(block: [u8], edit target: [u8], shape: Shape, array: Size, new_count: Int)
+    fails TooLarge | NeedsBlock {
+  require array < shape.items.size, new_count >= 0, is_intact(block, shape), target.size <= max_size
+
+  needed = needed_size(block, shape, array, new_count)
+  if needed > target.size { fail NeedsBlock { size: needed } }
+
+  // As in a slide, the other arrays share half of the spare room, and this one gets the rest.
+  spare = target.size - needed
+  others = shape.items.size - 1
+  share = if others == 0 { 0 } else { align_down(spare / (2 * others), shape.align) }
+  own_share = align_down(spare - share * others, shape.align)
+
+  var end = shape.header_size()
+  target[..end].copy_from(block[..end])
+  headers.set_count(edit target, shape, array, u32(new_count))
+  for other, item in shape.items {
+    size = headers.size(target, shape, other)
+    start = if size == 0 { 0 } else { align_up(end, item.align) }
+    kept = items(block, shape, other).first_items(size)
+    target[start..start + kept.size].copy_from(kept)
+    target[start + kept.size..start + size].fill(0)
+    headers.set_start(edit target, shape, other, start)
+    end = item.end_after(end, size) + if other == array { own_share } else { share }
+  }
 }
 
 // Whether an array already has a place, and can reach `size` bytes there.

@@ -214,3 +214,43 @@ test "arrays that grow in turn don't move each other every time" {
   // Packing them tight after each slide would move every byte thousands of times.
   expect moved < 50 * block.size
 }
+
+test "a block that's lengthened to the size that was asked for is enough" {
+  var block = new_block(node, 16), model = Model.new(node)
+  for array in 0..3 {
+    expect takes_best_step(edit block, node, edit model, array, 1)
+  }
+
+  expect resize(edit block, node, 0, 2) fails NeedsBlock { size: 49 }
+  block.grow_to(49, 0xee)
+  expect takes_best_step(edit block, node, edit model, 0, 2) and model.count(0) == 2
+}
+
+data Move { resize: Resize, extra_room: u8 }
+
+test "a record moves to any block that it fits, and to no smaller one" (
+  kinds: Kinds,
+  fields_size: FieldsSize,
+  moves: List<Move>,
+) {
+  shape = shape_of(kinds, fields_size)
+  var block = new_block(shape, 0), model = Model.new(shape)
+  for move in moves {
+    (array, new_count) = (Int(move.resize.pick) % kinds.size, move.resize.count)
+    model.resize(array, new_count)
+    size = model.smallest_block()
+    var target = List.filled(size + move.extra_room, u8(0xee))
+
+    expect resize_into(block, edit target[..size - 1], shape, array, new_count) fails NeedsBlock {
+      size,
+    }
+
+    expect resize_into(block, edit target, shape, array, 1 << 32) fails TooLarge {}
+    expect target.all(byte => byte == 0xee)
+
+    resize_into(block, edit target, shape, array, new_count)
+    block = target
+    expect matches(block, shape, model)
+    overwrite(edit block, shape, edit model, array)
+  }
+}
