@@ -83,21 +83,28 @@ pub inline fn resize(edit block: [u8], shape: Shape, array: Size, new_count: Int
     fails TooLarge | NeedsBlock {
   require array < shape.items.size, new_count >= 0, is_intact(block, shape)
 
+  if not try_resize(edit block, shape, array, new_count) {
+    fail NeedsBlock { size: needed_size(block, shape, array, new_count) }
+  }
+}
+
+// Does the work of `resize` for a block that's known to be intact. Returns false if there's no
+// room.
+internal inline fn try_resize(edit block: [u8], shape: Shape, array: Size, new_count: Int) -> Bool {
   size = shape.items[array].size_of(new_count)
   old_size = headers.size(block, shape, array)
   if size == 0 {
     headers.set_start(edit block, shape, array, 0)
   } else if size > old_size {
-    if not has_room(block, shape, array, size)
-        and not slides.make_room(edit block, shape, array, size) {
-      fail NeedsBlock { size: needed_size(block, shape, array, new_count) }
-    }
-
+    found_room =
+      has_room(block, shape, array, size) or slides.make_room(edit block, shape, array, size)
+    if not found_room { return false }
     start = Int(headers.start(block, shape, array))
     block[start + old_size..start + size].fill(0)
   }
 
   headers.set_count(edit block, shape, array, u32(new_count))
+  true
 }
 
 // Does what `resize` does, while it moves the record to another block, such as the larger one that
@@ -142,7 +149,7 @@ inline fn has_room(block: [u8], shape: Shape, array: Size, size: u32) -> Bool {
 }
 
 // Returns the size of the smallest block that would hold the record if `array` had new_count items.
-fn needed_size(block: [u8], shape: Shape, array: Size, new_count: Int) -> Size {
+internal fn needed_size(block: [u8], shape: Shape, array: Size, new_count: Int) -> Size {
   tight_size(shape.header_size(), shape.items, other => {
     if other == array { new_count } else { headers.count(block, shape, other) }
   })

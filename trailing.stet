@@ -1,7 +1,12 @@
 // Keeps a header and several differently aligned, growable arrays in one block.
+//
+// Name the arrays with a variant that is a Layout, and keep them in a Record. To provide the memory
+// yourself, or to use a shape that's only known at run time, see the module `blocks`.
 
 pub module
 
+import hint
+import ./blocks
 import ./shapes
 
 pub type Item = shapes.Item
@@ -10,3 +15,79 @@ pub type TooLarge = shapes.TooLarge
 
 // The size of the largest record, in bytes.
 pub const max_size = shapes.max_size
+
+// A type whose values name the arrays of one kind of record. The shape is a constant, so no record
+// has to store it, and the code for each kind is compiled with its sizes filled in.
+pub trait Layout: Plain {
+  const shape: Shape
+
+  // The position of this array's item in the shape.
+  index(self) -> Size uses nothing
+}
+
+// An open record that owns its block, and replaces it only when the arrays no longer fit.
+pub type Record<L: Layout> { block: List<u8> }
+
+// Makes a record whose arrays are empty and whose fields are zero. Its block has `room` bytes after
+// the header.
+pub fn Record.new(room: Size = 64) -> Record<L> {
+  require L.shape.header_size() + room <= max_size
+
+  // A header of zeros is what `blocks.init` would write.
+  Record { block: List.filled(L.shape.header_size() + room, u8(0)) }
+}
+
+pub fn Record.block_size(self) -> Size { @block.size }
+
+// Returns the part of the header that's the user's own, to read or to edit.
+pub inline fn Record.fields(self) -> edit [u8] { blocks.fields(edit @block, L.shape) }
+
+pub inline fn Record.count(self, array: L) -> Size { blocks.count(@block, L.shape, array.index()) }
+
+// Returns where an array starts in the block, or 0 if it's empty.
+pub inline fn Record.offset(self, array: L) -> Size {
+  blocks.offset(@block, L.shape, array.index())
+}
+
+// Returns the bytes of all of an array's items, to read or to edit.
+pub inline fn Record.items(self, array: L) -> edit [u8] {
+  blocks.items(edit @block, L.shape, array.index())
+}
+
+// Returns the bytes of one item, to read or to edit.
+pub inline fn Record.item(self, array: L, at: Int) -> edit [u8] {
+  require 0 <= at < @count(array)
+
+  @items(array).chunk(at, item_size(array))
+}
+
+// Gives an array new_count items, by dropping its last ones or adding ones that are all zeros. Like
+// every method that can fail, it changes nothing if it does.
+pub inline fn Record.resize(edit self, array: L, new_count: Int) fails TooLarge {
+  require new_count >= 0
+
+  if not blocks.try_resize(edit @block, L.shape, array.index(), new_count) {
+    @resize_in_larger_block(array.index(), new_count)
+  }
+}
+
+fn Record.resize_in_larger_block(edit self, array: Size, new_count: Int) fails TooLarge {
+  hint.no_inline()
+  needed = blocks.needed_size(@block, L.shape, array, new_count)
+  var larger = List.filled(larger_block_size(@block.size, needed), u8(0))
+  blocks.resize_into(@block, edit larger, L.shape, array, new_count) catch blocks.NeedsBlock(_) {
+    panic("the new block is as large as the record needs")
+  }
+
+  @block = larger
+}
+
+// Doubling keeps the total cost of all the copies in proportion to the final size.
+fn larger_block_size(present: Size, needed: Size) -> Size {
+  max(needed, min(2 * present, max_size))
+}
+
+// Empties the arrays and zeroes the fields. It keeps the block, for building the next record.
+pub fn Record.clear(edit self) { @block[..L.shape.header_size()].fill(0) }
+
+inline fn item_size<L: Layout>(array: L) -> Size { L.shape.items[array.index()].size }
