@@ -93,16 +93,17 @@ pub inline fn resize(edit block: [u8], shape: Shape, array: Size, new_count: Int
 internal inline fn try_resize(edit block: [u8], shape: Shape, array: Size, new_count: Int) -> Bool {
   size = shape.items[array].size_of(new_count)
   old_size = headers.size(block, shape, array)
-  if size == 0 {
-    headers.set_start(edit block, shape, array, 0)
-  } else if size > old_size {
-    found_room =
-      has_room(block, shape, array, size) or slides.make_room(edit block, shape, array, size)
-    if not found_room { return false }
-    start = Int(headers.start(block, shape, array))
-    block[start + old_size..start + size].fill(0)
+  if size <= old_size {
+    headers.shrink(edit block, shape, array, u32(new_count))
+    return true
   }
 
+  if not has_room(block, shape, array, size) {
+    if not slides.make_room(edit block, shape, array, size) { return false }
+  }
+
+  start = Int(headers.start(block, shape, array))
+  block[start + old_size..start + size].fill(0)
   headers.set_count(edit block, shape, array, u32(new_count))
   true
 }

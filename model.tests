@@ -90,3 +90,15 @@ pub fn Model.least_moving(self, offsets: [Size], sizes: [Size], block_size: Int)
 
   costs[block_size]
 }
+
+pub fn Model.finished_bytes(self) -> List<u8> {
+  var bytes = copy @fields
+  while bytes.size % 4 != 0 { bytes.push(0) }
+  for array in 0..@arrays.size { bytes.put_le32(u32(@count(array))) }
+  for array, items in @arrays {
+    while not items.is_empty() and bytes.size % @items[array].align != 0 { bytes.push(0) }
+    bytes.extend(items)
+  }
+
+  bytes
+}

@@ -7,6 +7,7 @@ pub module
 
 import hint
 import ./blocks
+import ./headers
 import ./shapes
 
 pub type Item = shapes.Item
@@ -87,7 +88,54 @@ fn larger_block_size(present: Size, needed: Size) -> Size {
   max(needed, min(2 * present, max_size))
 }
 
+// Adds an item, given as its bytes, to the end of an array.
+pub inline fn Record.push(edit self, array: L, item: [u8]) fails TooLarge {
+  require item.size == item_size(array)
+
+  @extend(array, item)
+}
+
+// Adds any whole number of items, given as their bytes, to the end of an array.
+pub inline fn Record.extend(edit self, array: L, items: [u8]) fails TooLarge {
+  require items.size % item_size(array) == 0
+
+  count = @count(array)
+  @resize(array, count + items.size / item_size(array))
+  end = @offset(array) + count * item_size(array)
+  @block[end..end + items.size].copy_from(items)
+}
+
+// Adds any whole number of items at a position, and shifts the later ones up.
+pub fn Record.insert(edit self, array: L, at: Int, items: [u8]) fails TooLarge {
+  require 0 <= at <= @count(array), items.size % item_size(array) == 0
+
+  @resize(array, @count(array) + items.size / item_size(array))
+  edit rest = @items(array)[at * item_size(array)..]
+  rest.copy_items(0, items.size, rest.size - items.size)
+  rest[..items.size].copy_from(items)
+}
+
+// Removes the item at a position, and shifts the later ones down.
+pub fn Record.remove(edit self, array: L, at: Int) {
+  require 0 <= at < @count(array)
+
+  edit rest = @items(array)[at * item_size(array)..]
+  rest.copy_items(item_size(array), 0, rest.size - item_size(array))
+  @truncate(array, @count(array) - 1)
+}
+
+// Keeps at most the first max_count items of an array. Nothing moves.
+pub inline fn Record.truncate(edit self, array: L, max_count: Size) {
+  if max_count < @count(array) {
+    headers.shrink(edit @block, L.shape, array.index(), u32(max_count))
+  }
+}
+
 // Empties the arrays and zeroes the fields. It keeps the block, for building the next record.
 pub fn Record.clear(edit self) { @block[..L.shape.header_size()].fill(0) }
 
-inline fn item_size<L: Layout>(array: L) -> Size { L.shape.items[array.index()].size }
+inline fn item_size<L: Layout>(array: L) -> Size {
+  claim result > 0
+
+  L.shape.items[array.index()].size
+}

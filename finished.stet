@@ -1,0 +1,112 @@
+// Finished records, which have no spare room and no starts, in bytes that the caller provides.
+// Each array is found from the counts alone. Nothing here allocates.
+//
+// To store records end to end, start each one at the next multiple of its shape's `align`.
+
+pub module
+
+import ./blocks { NeedsBlock, Shape }
+import ./headers
+import ./shapes { align_up, tight_size }
+
+// Why some bytes aren't a finished record.
+pub type Malformed = cut_short | too_large | misaligned
+
+Malformed is Shown {
+  fn text(self) -> Text {
+    match self {
+      :cut_short => "the record runs past the end of the bytes"
+      :too_large => "the record's counts overflow its size"
+      :misaligned => "a record of this shape can't start at that offset"
+    }
+  }
+}
+
+// Returns how many bytes `squeeze` would write for an open record.
+pub inline fn squeezed_size(block: [u8], shape: Shape) -> Size {
+  require blocks.is_intact(block, shape)
+
+  end_before(block, shape, shape.items.size)
+}
+
+// Writes an open record at the start of `target` as a finished one, and returns its size. Padding
+// is zeroed, so equal records have equal bytes. A call that fails changes nothing.
+pub inline fn squeeze(block: [u8], edit target: [u8], shape: Shape) -> Size fails NeedsBlock {
+  require blocks.is_intact(block, shape)
+
+  size = squeezed_size(block, shape)
+  if size > target.size { fail NeedsBlock { size } }
+
+  var end = shape.finished_header_size()
+  target[..end].copy_from(block[..end])
+  for array, item in shape.items {
+    bytes = blocks.items(block, shape, array)
+    if bytes.is_empty() { continue }
+    start = align_up(end, item.align)
+    target[end..start].fill(0)
+    end = start + bytes.size
+    target[start..end].copy_from(bytes)
+  }
+
+  size
+}
+
+// Returns the record that begins at `start`, once it has checked that all of it is there. The bytes
+// may come from anywhere. The functions below take what this returns.
+pub inline fn record_at(bytes: [u8], shape: Shape, start: Size) -> edit [u8] fails Malformed {
+  bytes[start..start + size_at(bytes, shape, start)]
+}
+
+inline fn size_at(bytes: [u8], shape: Shape, start: Size) -> Size fails Malformed {
+  if align_up(start, shape.align) != start { fail :misaligned }
+  if shape.finished_header_size() > bytes.size - start { fail :cut_short }
+
+  rest = bytes[start..]
+  size = tight_size(
+    shape.finished_header_size(),
+    shape.items,
+    array => headers.count(rest, shape, array),
+  ) catch _ {
+    fail :too_large
+  }
+
+  if size > rest.size { fail :cut_short }
+  size
+}
+
+// Returns the part of the header that's the caller's own.
+pub inline fn fields(record: [u8], shape: Shape) -> edit [u8] {
+  require shape.fields_size <= record.size
+
+  record[..shape.fields_size]
+}
+
+pub inline fn count(record: [u8], shape: Shape, array: Size) -> Size {
+  require array < shape.items.size, shape.finished_header_size() <= record.size
+
+  headers.count(record, shape, array)
+}
+
+// Returns where an array starts in its record, or 0 if it's empty.
+pub inline fn offset(record: [u8], shape: Shape, array: Size) -> Size {
+  if count(record, shape, array) == 0 { return 0 }
+  align_up(end_before(record, shape, array), shape.items[array].align)
+}
+
+// Returns the bytes of all of an array's items.
+pub inline fn items(record: [u8], shape: Shape, array: Size) -> edit [u8] {
+  require offset(record, shape, array) + headers.size(record, shape, array) <= record.size
+
+  start = offset(record, shape, array)
+  record[start..start + headers.size(record, shape, array)]
+}
+
+// Returns where the arrays before this one end, when they're packed tight.
+inline fn end_before(record: [u8], shape: Shape, array: Size) -> Size {
+  var end = shape.finished_header_size()
+  for other in 0..array {
+    end = shape.items[other].end_after(end, headers.size(record, shape, other))
+  }
+
+  end
+}

@@ -1,0 +1,77 @@
+import ./model { FieldsSize, Kind, Kinds, Model }
+
+const node = Shape.new([Kind.word.item, Kind.pointer.item, Kind.byte.item], fields_size: 2)
+
+// Two bytes of fields, three counts, a word, padding, a pointer and two bytes.
+const sample: List<u8> = concat([
+  "op\0\0",
+  u32(1).le_bytes(),
+  u32(1).le_bytes(),
+  u32(2).le_bytes(),
+  "word\0\0\0\0pointer!ab",
+])
+
+test "the arrays are found from the counts" {
+  record = record_at(sample, node, 0)
+  expect fields(record, node) == "op"
+  expect [0, 1, 2].map(array => offset(record, node, array)) == [16, 24, 32]
+  expect items(record, node, 1) == "pointer!" and items(record, node, 2) == "ab"
+}
+
+test "an item can be changed where it's stored" {
+  var bytes = sample + sample
+  edit record = record_at(edit bytes, node, 0)
+  items(edit record, node, 0).copy_from("WORD")
+  expect bytes[16..20] == "WORD" and bytes[20..] == sample[20..] + sample
+}
+
+test "a record that's cut short anywhere is refused" {
+  expect record_at(sample[..each(0..sample.size)], node, 0) fails :cut_short
+}
+
+test "a start that's misaligned or past the end is refused" {
+  expect record_at(sample, node, 4) fails :misaligned
+  expect record_at(sample, node, each(32, 40, 1 << 56)) fails :cut_short
+}
+
+test "counts that would wrap around to a small size are refused" {
+  var bytes = copy sample
+  bytes.store_le32(8, each((1 << 29) + 1, 0xffff_ffff))
+  expect record_at(bytes, node, 0) fails :too_large
+}
+
+data Resize { pick: u8, count: u8 }
+
+test "a squeezed record has only its header, its items and the padding that they need" (
+  kinds: Kinds,
+  fields_size: FieldsSize,
+  steps: List<Resize>,
+) {
+  shape = Shape.new(kinds.map(kind => kind.item), fields_size)
+  var block = List.filled(16_384, u8(0xee)), model = Model.new(shape)
+  blocks.init(edit block, shape)
+  model.fields = model.fresh_bytes(fields_size)
+  blocks.fields(edit block, shape).copy_from(model.fields)
+  for step in steps {
+    (array, new_count) = (Int(step.pick) % kinds.size, Int(step.count) % 20)
+    blocks.resize(edit block, shape, array, new_count)
+    model.arrays[array] = model.fresh_bytes(new_count * kinds[array].item.size)
+    blocks.items(edit block, shape, array).copy_from(model.arrays[array])
+  }
+
+  expected = model.finished_bytes()
+  size = expected.size
+  var target = List.filled(size + 1, u8(0xee))
+  expect squeeze(block, edit target[..size - 1], shape) fails NeedsBlock { size }
+  expect target.all(byte => byte == 0xee)
+  expect squeeze(block, edit target, shape) == size and target == expected + [0xee]
+  expect shape.finished_size(List.filled_by(kinds.size, array => model.count(array))) == size
+
+  record = record_at(target, shape, 0)
+  expect record == expected and fields(record, shape) == model.fields
+  for array, kind in kinds {
+    expect items(record, shape, array) == model.arrays[array]
+    expect count(record, shape, array) == model.count(array)
+    expect offset(record, shape, array) % kind.item.align == 0
+  }
+}
