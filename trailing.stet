@@ -1,16 +1,19 @@
 // Keeps a header and several differently aligned, growable arrays in one block.
 //
-// Name the arrays with a variant that is a Layout, and keep them in a Record. To provide the memory
-// yourself, or to use a shape that's only known at run time, see the module `blocks`.
+// Name the arrays with a variant that is a Layout, and keep them in a Record. When one is complete,
+// `finish` stores it after the others, where a Finished reads it. To provide the memory yourself,
+// or to use a shape that's only known at run time, see the modules `blocks` and `finished`.
 
 pub module
 
 import hint
 import ./blocks
+import ./finished
 import ./headers
 import ./shapes
 
 pub type Item = shapes.Item
+pub type Malformed = finished.Malformed
 pub type Shape = shapes.Shape
 pub type TooLarge = shapes.TooLarge
 
@@ -133,6 +136,62 @@ pub inline fn Record.truncate(edit self, array: L, max_count: Size) {
 
 // Empties the arrays and zeroes the fields. It keeps the block, for building the next record.
 pub fn Record.clear(edit self) { @block[..L.shape.header_size()].fill(0) }
+
+// Adds a squeezed copy of the record to the end of `bytes`, after any padding that its alignment
+// needs. Returns where it starts.
+pub fn Record.finish(self, edit bytes: List<u8>) -> ignorable Size {
+  start = shapes.align_up(bytes.size, L.shape.align)
+  bytes.grow_to(start + finished.squeezed_size(@block, L.shape), 0)
+  _ = finished.squeeze(@block, edit bytes[start..], L.shape) catch _ {
+    panic("the list has grown by the record's size")
+  }
+
+  start
+}
+
+// A finished record, which borrows the bytes that it's stored in.
+pub type Finished<L: Layout> { pub readonly bytes: [u8], pub readonly start: Size }
+
+// Returns the record that begins at `start`. The bytes may come from anywhere.
+pub inline fn Finished.at(bytes: [u8], start: Size) -> Finished<L> fails Malformed {
+  Finished { bytes: finished.record_at(bytes, L.shape, start), start }
+}
+
+// Visits records of one kind that are stored end to end, and stops at the first failure.
+pub fn Finished.each<L: Layout, E>(bytes: [u8], visit: fn(Finished<L>) fails E)
+    fails Malformed | E {
+  var start = 0
+  while start < bytes.size {
+    decreases bytes.size - start
+
+    record = Finished<L>.at(bytes, start)
+    visit(record)
+    start = shapes.align_up(start + record.bytes.size, L.shape.align)
+  }
+}
+
+pub inline fn Finished.fields(self) -> [u8] { finished.fields(@bytes, L.shape) }
+
+pub inline fn Finished.count(self, array: L) -> Size {
+  finished.count(@bytes, L.shape, array.index())
+}
+
+// Returns where an array starts in the record, or 0 if it's empty.
+pub inline fn Finished.offset(self, array: L) -> Size {
+  finished.offset(@bytes, L.shape, array.index())
+}
+
+// Returns the bytes of all of an array's items.
+pub inline fn Finished.items(self, array: L) -> [u8] {
+  finished.items(@bytes, L.shape, array.index())
+}
+
+// Returns the bytes of one item.
+pub inline fn Finished.item(self, array: L, at: Int) -> [u8] {
+  require 0 <= at < @count(array)
+
+  @items(array).chunk(at, item_size(array))
+}
 
 inline fn item_size<L: Layout>(array: L) -> Size {
   claim result > 0

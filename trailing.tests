@@ -130,3 +130,92 @@ test "a record behaves like separate lists, and keeps its block while they fit" 
     expect (record.block_size() == block_size) == (model.smallest_block() <= block_size)
   }
 }
+
+test "finished records read back as they were written" (
+  before: List<u8>,
+  histories: List<List<Step>>,
+) {
+  var bytes = copy before, expected = copy before, stored = List<(Size, Model)>()
+  var record = Record<Part>.new()
+  for steps in histories {
+    var model = Model.new(Part.shape)
+    record.clear()
+    for step in steps { take_step(edit record, edit model, step) }
+
+    while expected.size % 16 != 0 { expected.push(0) }
+    expect record.finish(edit bytes) == expected.size
+    stored.push((expected.size, model))
+    expected.extend(model.finished_bytes())
+  }
+
+  expect bytes == expected
+  for (start, model) in stored {
+    found = Finished<Part>.at(bytes, start)
+    expect found.fields() == model.fields
+    for part in Part.all {
+      expect found.items(part) == model.arrays[Int(part)]
+      expect found.count(part) == model.count(Int(part))
+      expect (found.start + found.offset(part)) % part.item.align == 0
+    }
+  }
+}
+
+fn stored_notes(notes: [Str]) -> List<u8> {
+  var bytes = List<u8>()
+  for note in notes {
+    var record = Record<Part>.new()
+    record.extend(:notes, note)
+    record.finish(edit bytes)
+  }
+
+  bytes
+}
+
+test "each visits the records in order" {
+  var seen = List<(Size, Text)>()
+  Finished<Part>.each(stored_notes(["spill", "", "twelve bytes", "end"]), record => {
+    seen.push((record.start, record.items(:notes).utf8_lossy()))
+  })
+
+  expect seen == [(0, "spill"), (32, ""), (64, "twelve bytes"), (96, "end")]
+  expect Finished<Part>.each([], _ => panic("there are no records")) succeeds
+}
+
+data Found { start: Size }
+
+test "each stops at a record that's cut short, or when its closure fails" {
+  bytes = stored_notes(["a", "b", "c"])
+  expect Finished<Part>.each(bytes[..bytes.size - 1], _ => {}) fails Malformed.cut_short
+  expect Finished<Part>.each(bytes, record => {
+    if record.item(:notes, 0) >= "b" { fail Found { start: record.start } }
+  }) fails Found { start: 32 }
+}
+
+// Small counts make records that are accepted, and large ones make records that aren't.
+test "any header is either refused, or describes arrays inside the bytes" (
+  counts: [u32; 4],
+  size: u8,
+) {
+  var bytes: List<u8> = [0, 0, 0, 0]
+  for count in counts { bytes.put_le32(count) }
+  bytes.grow_by(size, 7)
+
+  var needed = 20
+  for index, part in Part.all {
+    if counts[index] > 0 {
+      needed = needed.round_up(part.item.align) + Int(counts[index]) * part.item.size
+    }
+  }
+
+  if needed > max_size {
+    expect Finished<Part>.at(bytes, 0) fails :too_large
+  } else if needed > bytes.size {
+    expect Finished<Part>.at(bytes, 0) fails :cut_short
+  } else {
+    record = Finished<Part>.at(bytes, 0)
+    expect record.bytes.size == needed
+    expect Part.all.all(
+      part => record.items(part) == List.filled(Int(counts[Int(part)]) * part.item.size, u8(7))
+    )
+  }
+}
