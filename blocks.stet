@@ -68,6 +68,7 @@ pub inline fn offset(block: [u8], shape: Shape, array: Size) -> Size {
 
 // Returns the bytes of all of an array's items.
 pub inline fn items(block: [u8], shape: Shape, array: Size) -> edit [u8] {
+  require array < shape.items.size, shape.header_size() <= block.size
   require offset(block, shape, array) + headers.size(block, shape, array) <= block.size
 
   start = offset(block, shape, array)
