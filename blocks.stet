@@ -99,8 +99,10 @@ internal inline fn try_resize(edit block: [u8], shape: Shape, array: Size, new_c
     return true
   }
 
-  if not has_room(block, shape, array, size) {
-    if not slides.make_room(edit block, shape, array, size) { return false }
+  if slides.start_without_moving(block, shape, array, size) is some(start) {
+    headers.set_start(edit block, shape, array, start)
+  } else if not slides.make_room(edit block, shape, array, size) {
+    return false
   }
 
   start = Int(headers.start(block, shape, array))
@@ -136,18 +138,6 @@ pub inline fn resize_into(block: [u8], edit target: [u8], shape: Shape, array: S
     headers.set_start(edit target, shape, other, start)
     end = item.end_after(end, size) + if other == array { own_share } else { share }
   }
-}
-
-// Whether an array already has a place, and can reach `size` bytes there.
-inline fn has_room(block: [u8], shape: Shape, array: Size, size: u32) -> Bool {
-  start = Int(headers.start(block, shape, array))
-  if start == 0 { return false }
-  for other in array + 1..shape.items.size {
-    limit = headers.start(block, shape, other)
-    if limit > 0 { return start + size <= limit }
-  }
-
-  start + size <= block.size
 }
 
 // Returns the size of the smallest block that would hold the record if `array` had new_count items.

@@ -23,6 +23,40 @@ data Push {
 // up to it are placed again.
 data Plan { first: Size?, push: Push, bytes_moved: Size }
 
+// Returns where an array can have `size` bytes with nothing moved, if there's such a place. That's
+// where it is now, unless it's empty. This is the common case, so it avoids branching on the
+// others.
+internal inline fn start_without_moving(
+  block: [u8],
+  shape: Shape,
+  array: Size,
+  size: Size,
+) -> Size? {
+  var limit = block.size
+  for other in reverse array + 1..shape.items.size {
+    other_start = headers.start(block, shape, other)
+    limit = if other_start == 0 { limit } else { other_start }
+  }
+
+  start = headers.start(block, shape, array)
+  if start > 0 {
+    return if start + size <= limit { start } else { none }
+  }
+
+  var end = shape.header_size()
+  for other in 0..array {
+    end = max(end, headers.start(block, shape, other) + headers.size(block, shape, other))
+  }
+
+  align = shape.items[array].align
+  lowest = align_up(end, align)
+  if lowest + size > limit { return none }
+
+  // With nothing else to go by, each array aims for an equal part of the block.
+  part_start = shape.header_size() + (block.size - shape.header_size()) * array / shape.items.size
+  max(lowest, align_down(min(part_start, limit - size), align))
+}
+
 // Arranges the block so that `array` has `size` bytes of room, which is more than it uses now. The
 // caller then sets its count. Returns false, having changed nothing, if no arrangement has room.
 internal fn make_room(edit block: [u8], shape: Shape, array: Size, size: u32) -> Bool {

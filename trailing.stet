@@ -11,6 +11,7 @@ import ./blocks
 import ./finished
 import ./headers
 import ./shapes
+import ./slides
 
 pub type Item = shapes.Item
 pub type Malformed = finished.Malformed
@@ -67,9 +68,10 @@ pub inline fn Record.item(self, array: L, at: Int) -> edit [u8] {
 
 // Gives an array new_count items, by dropping its last ones or adding ones that are all zeros. Like
 // every method that can fail, it changes nothing if it does.
-pub inline fn Record.resize(edit self, array: L, new_count: Int) fails TooLarge {
+pub fn Record.resize(edit self, array: L, new_count: Int) fails TooLarge {
   require new_count >= 0
 
+  hint.no_inline()
   if not blocks.try_resize(edit @block, L.shape, array.index(), new_count) {
     @resize_in_larger_block(array.index(), new_count)
   }
@@ -102,10 +104,20 @@ pub inline fn Record.push(edit self, array: L, item: [u8]) fails TooLarge {
 pub inline fn Record.extend(edit self, array: L, items: [u8]) fails TooLarge {
   require items.size % item_size(array) == 0
 
+  if items.is_empty() { return }
+
   count = @count(array)
-  @resize(array, count + items.size / item_size(array))
-  end = @offset(array) + count * item_size(array)
-  @block[end..end + items.size].copy_from(items)
+  new_count = count + items.size / item_size(array)
+  old_size = count * item_size(array)
+  if slides.start_without_moving(@block, L.shape, array.index(), old_size + items.size)
+      is some(start) {
+    headers.set_start(edit @block, L.shape, array.index(), start)
+    headers.set_count(edit @block, L.shape, array.index(), u32(new_count))
+    @block[start + old_size..][..items.size].copy_from(items)
+  } else {
+    @resize(array, new_count)
+    @items(array)[old_size..].copy_from(items)
+  }
 }
 
 // Adds any whole number of items at a position, and shifts the later ones up.
@@ -141,9 +153,13 @@ pub fn Record.clear(edit self) { @block[..L.shape.header_size()].fill(0) }
 // needs. Returns where it starts.
 pub fn Record.finish(self, edit bytes: List<u8>) -> ignorable Size {
   start = shapes.align_up(bytes.size, L.shape.align)
-  bytes.grow_to(start + finished.squeezed_size(@block, L.shape), 0)
-  _ = finished.squeeze(@block, edit bytes[start..], L.shape) catch _ {
-    panic("the list has grown by the record's size")
+  bytes.grow_to(start, 0)
+  bytes.extend(@block[..L.shape.finished_header_size()])
+  for array, item in L.shape.items {
+    items = blocks.items(@block, L.shape, array)
+    if items.is_empty() { continue }
+    bytes.grow_to(shapes.align_up(bytes.size, item.align), 0)
+    bytes.extend(items)
   }
 
   start
