@@ -120,7 +120,7 @@ pub inline fn resize_into(block: [u8], edit target: [u8], shape: Shape, array: S
   needed = needed_size(block, shape, array, new_count)
   if needed > target.size { fail NeedsBlock { size: needed } }
 
-  // As in a slide, the other arrays share half of the spare room, and this one gets the rest.
+  // The other arrays share half of the spare room, and this one gets the rest.
   spare = target.size - needed
   others = shape.items.size - 1
   share = if others == 0 { 0 } else { align_down(spare / (2 * others), shape.align) }

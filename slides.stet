@@ -155,7 +155,8 @@ fn carry_out(edit block: [u8], shape: Shape, array: Size, plan: Plan) {
 
 // Returns how much spare room to leave after each of the other arrays in the run, and after the
 // left wall. Moving an array costs the same however far it goes, and if these were packed tight,
-// two arrays that grew in turn would move every time. The growing array keeps at least half.
+// two arrays that grew in turn would move every time. They share a quarter, which moved fewer bytes
+// than a half or an eighth over a mix of growth patterns, and the growing array keeps the rest.
 inline fn spare_share(block: [u8], shape: Shape, array: Size, plan: Plan) -> Size {
   first = plan.first else array
   has_left_wall = plan.first is not none and first > 0
@@ -168,7 +169,7 @@ inline fn spare_share(block: [u8], shape: Shape, array: Size, plan: Plan) -> Siz
     if headers.count(block, shape, other) > 0 { align = max(align, shape.items[other].align) }
   }
 
-  align_down(plan.push.spare / (2 * others), align)
+  align_down(plan.push.spare / (4 * others), align)
 }
 
 inline fn move(edit block: [u8], shape: Shape, array: Size, to: Size) {

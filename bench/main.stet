@@ -114,7 +114,11 @@ fn main() {
 
   nodes =
     List.filled_by(1_000_000, _ => List.filled_by(1 + rng.below(8), _ => mix[rng.below(mix.size)]))
-  compare("A million nodes of 1 to 8 items", nodes)
+  compare("A million nodes of 1 to 8 items, in random order", nodes)
+  compare(
+    "The same nodes, an array at a time",
+    nodes.map(parts => parts.sorted_by(part => Int(part))),
+  )
 
   compare("One node of ten million items, in random order", [
     List.filled_by(10_000_000, _ => mix[rng.below(mix.size)]),
