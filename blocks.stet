@@ -7,7 +7,7 @@
 pub module
 
 import ./headers
-import ./shapes { align_down, align_up, max_size, tight_size }
+import ./shapes { align_down, align_up, max_size }
 import ./slides
 
 pub type Item = shapes.Item
@@ -142,7 +142,13 @@ pub inline fn resize_into(block: [u8], edit target: [u8], shape: Shape, array: S
 
 // Returns the size of the smallest block that would hold the record if `array` had new_count items.
 internal fn needed_size(block: [u8], shape: Shape, array: Size, new_count: Int) -> Size {
-  tight_size(shape.header_size(), shape.items, other => {
-    if other == array { new_count } else { headers.count(block, shape, other) }
-  })
+  var end = shape.header_size()
+  for other, item in shape.items {
+    end = item.checked_end(
+      end,
+      if other == array { new_count } else { headers.count(block, shape, other) },
+    )
+  }
+
+  end
 }

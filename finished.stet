@@ -7,7 +7,7 @@ pub module
 
 import ./blocks { NeedsBlock, Shape }
 import ./headers
-import ./shapes { align_up, tight_size }
+import ./shapes { align_up }
 
 // Why some bytes aren't a finished record.
 pub type Malformed = cut_short | too_large | misaligned
@@ -62,12 +62,9 @@ inline fn size_at(bytes: [u8], shape: Shape, start: Size) -> Size fails Malforme
   if shape.finished_header_size() > bytes.size - start { fail :cut_short }
 
   rest = bytes[start..]
-  size = tight_size(
-    shape.finished_header_size(),
-    shape.items,
-    array => headers.count(rest, shape, array),
-  ) catch _ {
-    fail :too_large
+  var size = shape.finished_header_size()
+  for array, item in shape.items {
+    size = item.checked_end(size, headers.count(rest, shape, array)) catch _ { fail :too_large }
   }
 
   if size > rest.size { fail :cut_short }

@@ -22,6 +22,7 @@ pub type Shape {
   // A record has to start at a multiple of this for all of its parts to be aligned.
   pub readonly align: u32,
 } where items.size > 0 and align.is_power_of_two()
+  claim rounded_up(@fields_size, 4) + 8 * @items.size <= max_size
 
 // The counts would make a record of more than max_size bytes.
 pub data TooLarge {}
@@ -53,25 +54,43 @@ pub inline fn Shape.header_size(self) -> Size { @counts_offset() + 2 * word_size
 // Returns the size of the smallest block that holds an open record with these counts.
 pub fn Shape.block_size(self, counts: [Int]) -> Size fails TooLarge {
   require counts.size == @items.size, counts.all(count => count >= 0)
+  spec exact =
+    exact_size(rounded_up(@fields_size, 4) + 8 * counts.size, @items, counts, counts.size)
+  claim if exact > 0xffff_ffff { fails } else { succeeds and result == exact }
 
-  tight_size(@header_size(), @items, array => counts[array])
+  tight_size(@header_size(), @items, counts)
 }
 
 // Returns the size of a finished record with these counts.
 pub fn Shape.finished_size(self, counts: [Int]) -> Size fails TooLarge {
   require counts.size == @items.size, counts.all(count => count >= 0)
+  spec exact =
+    exact_size(rounded_up(@fields_size, 4) + 4 * counts.size, @items, counts, counts.size)
+  claim if exact > 0xffff_ffff { fails } else { succeeds and result == exact }
 
-  tight_size(@finished_header_size(), @items, array => counts[array])
+  tight_size(@finished_header_size(), @items, counts)
 }
 
-// Returns where the arrays end if they follow a header with no room to spare.
-internal inline fn tight_size(header_size: Size, items: [Item], count_of: fn(Size) -> Int) -> Size {
+fn tight_size(header_size: Size, items: [Item], counts: [Int]) -> Size {
   var end = header_size
   for array, item in items {
-    end = item.end_after(end, item.size_of(count_of(array)))
-    if end > max_size { fail TooLarge {} }
+    invariant end == exact_size(header_size, items, counts, array)
+
+    end = item.checked_end(end, counts[array])
   }
 
+  end
+}
+
+// Returns where an array of `count` items ends, if it starts as soon after `offset` as it can.
+// Every size that's worked out from new or untrusted counts goes through this.
+internal inline fn Item.checked_end(self, offset: Size, count: Int) -> Size fails TooLarge {
+  require offset <= max_size, count >= 0
+  spec exact = exact_end(self, offset, count)
+  claim if exact > max_size { fails } else { succeeds and result == exact }
+
+  end = @end_after(offset, @size_of(count))
+  if end > max_size { fail TooLarge {} }
   end
 }
 
@@ -90,6 +109,7 @@ internal inline fn Item.end_after(self, offset: Size, size: Size) -> Size {
 
 internal inline fn align_up(offset: Size, align: u32) -> Size {
   require align.is_power_of_two()
+  claim result == rounded_up(offset, align)
 
   (offset + align - 1) & ~(Int(align) - 1)
 }
@@ -98,4 +118,30 @@ internal inline fn align_down(offset: Size, align: u32) -> Size {
   require align.is_power_of_two()
 
   offset & ~(Int(align) - 1)
+}
+
+// The claims are written in terms of these definitions, whose arithmetic can't overflow.
+
+// The size of a header and its first few arrays, with no room to spare.
+pub spec fn exact_size(header_size: Int, items: [Item], counts: [Int], arrays: Int) -> Int {
+  claim result >= header_size
+  claim if arrays <= items.size and arrays <= counts.size {
+    every fewer in 0..arrays { exact_size(header_size, items, counts, fewer) <= result }
+  }
+
+  if not 0 < arrays <= min(items.size, counts.size) { return header_size }
+  last = arrays - 1
+  exact_end(items[last], exact_size(header_size, items, counts, last), counts[last])
+}
+
+pub spec fn exact_end(item: Item, offset: Int, count: Int) -> Int {
+  claim result >= offset
+
+  if count <= 0 { offset } else { rounded_up(offset, item.align) + count * item.size }
+}
+
+pub spec fn rounded_up(offset: Int, align: Int) -> Int {
+  claim result >= offset
+
+  if align <= 0 or offset % align == 0 { offset } else { offset - offset % align + align }
 }
