@@ -6,7 +6,7 @@
 
 pub module
 
-import ./headers
+import ./headers { size_with_count }
 import ./shapes { align_down, align_up, max_size }
 import ./slides
 
@@ -83,6 +83,13 @@ pub inline fn items(block: [u8], shape: Shape, array: Size) -> edit [u8] {
 pub inline fn resize(edit block: [u8], shape: Shape, array: Size, new_count: Int)
     fails TooLarge | NeedsBlock {
   require array < shape.items.size, new_count >= 0, is_intact(block, shape)
+  spec needed = size_with_count(old block, shape, array, new_count)
+  claim if fails { block == old block }
+  claim if fails TooLarge(_) { needed > max_size }
+  claim if fails NeedsBlock(asked) { asked.size == needed and needed > block.size }
+  claim never allocates
+  claim terminates
+  tested claim is_intact(block, shape)
 
   if not try_resize(edit block, shape, array, new_count) {
     fail NeedsBlock { size: needed_size(block, shape, array, new_count) }
@@ -92,6 +99,11 @@ pub inline fn resize(edit block: [u8], shape: Shape, array: Size, new_count: Int
 // Does the work of `resize` for a block that's known to be intact. Returns false if there's no
 // room.
 internal inline fn try_resize(edit block: [u8], shape: Shape, array: Size, new_count: Int) -> Bool {
+  require array < shape.items.size, new_count >= 0
+  spec needed = size_with_count(old block, shape, array, new_count)
+  claim if fails { needed > max_size and block == old block }
+  claim if succeeds and not result { needed > block.size and block == old block }
+
   size = shape.items[array].size_of(new_count)
   old_size = headers.size(block, shape, array)
   if size <= old_size {
@@ -101,7 +113,7 @@ internal inline fn try_resize(edit block: [u8], shape: Shape, array: Size, new_c
 
   if slides.start_without_moving(block, shape, array, size) is some(start) {
     headers.set_start(edit block, shape, array, start)
-  } else if not slides.make_room(edit block, shape, array, size) {
+  } else if not slides.make_room(edit block, shape, array, u32(new_count)) {
     return false
   }
 
@@ -116,6 +128,10 @@ internal inline fn try_resize(edit block: [u8], shape: Shape, array: Size, new_c
 pub inline fn resize_into(block: [u8], edit target: [u8], shape: Shape, array: Size, new_count: Int)
     fails TooLarge | NeedsBlock {
   require array < shape.items.size, new_count >= 0, is_intact(block, shape), target.size <= max_size
+  claim fails == (size_with_count(block, shape, array, new_count) > target.size)
+  claim if fails { target == old target }
+  claim never allocates
+  tested claim if succeeds { is_intact(target, shape) }
 
   needed = needed_size(block, shape, array, new_count)
   if needed > target.size { fail NeedsBlock { size: needed } }
@@ -142,13 +158,11 @@ pub inline fn resize_into(block: [u8], edit target: [u8], shape: Shape, array: S
 
 // Returns the size of the smallest block that would hold the record if `array` had new_count items.
 internal fn needed_size(block: [u8], shape: Shape, array: Size, new_count: Int) -> Size {
-  var end = shape.header_size()
-  for other, item in shape.items {
-    end = item.checked_end(
-      end,
-      if other == array { new_count } else { headers.count(block, shape, other) },
-    )
-  }
+  require array < shape.items.size, new_count >= 0, shape.header_size() <= block.size
+  spec exact = size_with_count(block, shape, array, new_count)
+  claim if exact > max_size { fails } else { succeeds and result == exact }
 
-  end
+  before = headers.checked_end(block, shape, shape.header_size(), 0, array)
+  end = shape.items[array].checked_end(before, new_count)
+  headers.checked_end(block, shape, end, array + 1, shape.items.size)
 }

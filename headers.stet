@@ -1,7 +1,9 @@
 // Reads and writes the counts and starts in a record's header. Only an open record has starts.
-import ./shapes { Shape, word_size }
+import ./shapes { Shape, TooLarge, exact_end, max_size, rounded_up, word_size }
 
 internal inline fn count(block: [u8], shape: Shape, array: Size) -> u32 {
+  claim result == stated_count(block, shape, array)
+
   block.load_le32(shape.counts_offset() + word_size * array)
 }
 
@@ -27,4 +29,63 @@ internal inline fn shrink(edit block: [u8], shape: Shape, array: Size, items: u3
 // The number of bytes in an array.
 internal inline fn size(block: [u8], shape: Shape, array: Size) -> Size {
   Int(count(block, shape, array)) * shape.items[array].size
+}
+
+// Returns where the arrays from `first` up to `stop` would end, if they followed `offset` with no
+// room to spare. The counts needn't be trusted.
+internal inline fn checked_end(
+  block: [u8],
+  shape: Shape,
+  offset: Size,
+  first: Size,
+  stop: Size,
+) -> Size fails TooLarge {
+  require offset <= max_size, first <= stop <= shape.items.size
+  spec exact = tight_end(block, shape, offset, first, stop)
+  claim if exact > max_size { fails } else { succeeds and result == exact }
+
+  var end = offset
+  for array in first..stop {
+    invariant end == tight_end(block, shape, offset, first, array) and end <= max_size
+
+    prove tight_end(block, shape, offset, first, array + 1) <= exact
+    end = shape.items[array].checked_end(end, count(block, shape, array))
+  }
+
+  end
+}
+
+// Where the arrays from `first` up to `stop` end, with the counts that the header gives, if they
+// follow `offset` with no room to spare.
+internal spec fn tight_end(block: [u8], shape: Shape, offset: Int, first: Int, stop: Int) -> Int {
+  claim result >= offset
+  claim if 0 <= first and stop <= shape.items.size {
+    every earlier in first..stop { tight_end(block, shape, offset, first, earlier) <= result }
+  }
+
+  if not 0 <= first < stop <= shape.items.size { return offset }
+  last = stop - 1
+  exact_end(
+    shape.items[last],
+    tight_end(block, shape, offset, first, last),
+    stated_count(block, shape, last),
+  )
+}
+
+internal spec fn stated_count(block: [u8], shape: Shape, array: Int) -> Int {
+  at = rounded_up(shape.fields_size, 4) + 4 * array
+  if 0 <= at <= block.size - 4 { little_endian(block[at..at + 4]) } else { 0 }
+}
+
+// The size that an open record would have with no room to spare, if `array` had new_count items.
+internal spec fn size_with_count(block: [u8], shape: Shape, array: Size, new_count: Int) -> Int {
+  if array >= shape.items.size { return 0 }
+  before = tight_end(block, shape, shape.header_size(), 0, array)
+  tight_end(
+    block,
+    shape,
+    exact_end(shape.items[array], before, new_count),
+    array + 1,
+    shape.items.size,
+  )
 }

@@ -4,7 +4,7 @@
 // The two arrays that stay on either side of the run are its walls, and the run fits exactly when
 // it fits packed tight between them. So it's enough to try each left wall, and for each one to push
 // arrays to the right until one is already out of the way.
-import ./headers
+import ./headers { size_with_count, tight_end }
 import ./shapes { Shape, align_down, align_up }
 
 // The arrays that a growing array pushes to the right, which are those after it and before `wall`.
@@ -57,15 +57,25 @@ internal inline fn start_without_moving(
   max(lowest, align_down(min(part_start, limit - size), align))
 }
 
-// Arranges the block so that `array` has `size` bytes of room, which is more than it uses now. The
-// caller then sets its count. Returns false, having changed nothing, if no arrangement has room.
-internal fn make_room(edit block: [u8], shape: Shape, array: Size, size: u32) -> Bool {
-  plan = cheapest_plan(block, shape, array, size) else return false
+// Arranges the block so that `array` has room for new_count items, which is more than it has now.
+// The caller then sets its count. Returns false, having changed nothing, if no arrangement has
+// room.
+internal fn make_room(edit block: [u8], shape: Shape, array: Size, new_count: u32) -> Bool {
+  require array < shape.items.size, new_count > 0
+  claim if not result {
+    size_with_count(old block, shape, array, new_count) > block.size and block == old block
+  }
+
+  plan = cheapest_plan(block, shape, array, new_count) else return false
   carry_out(edit block, shape, array, plan)
   true
 }
 
-fn cheapest_plan(block: [u8], shape: Shape, array: Size, size: u32) -> Plan? {
+fn cheapest_plan(block: [u8], shape: Shape, array: Size, new_count: u32) -> Plan? {
+  require array < shape.items.size, new_count > 0
+  claim if result is none { size_with_count(block, shape, array, new_count) > block.size }
+
+  size = Int(new_count) * shape.items[array].size
   var best: Plan? = none, moved_left = headers.size(block, shape, array)
   if moved_left > 0 {
     end = Int(headers.start(block, shape, array)) + size
@@ -81,8 +91,11 @@ fn cheapest_plan(block: [u8], shape: Shape, array: Size, size: u32) -> Plan? {
     if best is some(plan) and plan.bytes_moved <= moved_left { return best }
     while first > 0 and headers.count(block, shape, first - 1) == 0 { first -= 1 }
 
-    var end = left_wall_end(block, shape, first)
+    wall_end = left_wall_end(block, shape, first)
+    var end = wall_end
     for other in first..array {
+      invariant end == tight_end(block, shape, wall_end, first, other)
+
       end = shape.items[other].end_after(end, headers.size(block, shape, other))
     }
 
@@ -101,8 +114,14 @@ fn cheapest_plan(block: [u8], shape: Shape, array: Size, size: u32) -> Plan? {
 // Works out what has to move if `array` is to end at `array_end`. Returns none if that would push
 // something out of the block.
 inline fn push_right(block: [u8], shape: Shape, array: Size, array_end: Size) -> Push? {
+  claim if result is none {
+    tight_end(block, shape, array_end, array + 1, shape.items.size) > block.size
+  }
+
   var end = array_end, bytes_moved = 0
   for other in array + 1..shape.items.size {
+    invariant end == tight_end(block, shape, array_end, array + 1, other)
+
     // An empty array starts at 0, so it's never taken for a wall.
     start = headers.start(block, shape, other)
     if end <= start {
