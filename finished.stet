@@ -7,7 +7,7 @@ pub module
 
 import ./blocks { NeedsBlock, Shape }
 import ./headers
-import ./shapes { align_up }
+import ./shapes { align_down, align_up, max_size }
 
 // Why some bytes aren't a finished record.
 pub type Malformed = cut_short | too_large | misaligned
@@ -33,6 +33,7 @@ pub inline fn squeezed_size(block: [u8], shape: Shape) -> Size {
 // is zeroed, so equal records have equal bytes. A call that fails changes nothing.
 pub inline fn squeeze(block: [u8], edit target: [u8], shape: Shape) -> Size fails NeedsBlock {
   require blocks.is_intact(block, shape)
+  claim never allocates
 
   size = squeezed_size(block, shape)
   if size > target.size { fail NeedsBlock { size } }
@@ -58,16 +59,19 @@ pub inline fn record_at(bytes: [u8], shape: Shape, start: Size) -> edit [u8] fai
 }
 
 inline fn size_at(bytes: [u8], shape: Shape, start: Size) -> Size fails Malformed {
-  if align_up(start, shape.align) != start { fail :misaligned }
-  if shape.finished_header_size() > bytes.size - start { fail :cut_short }
+  claim never panics
+  claim succeeds == holds_record(bytes, shape, start)
+  claim if succeeds { result == stated_size(bytes[start..], shape) }
 
-  rest = bytes[start..]
-  var size = shape.finished_header_size()
-  for array, item in shape.items {
-    size = item.checked_end(size, headers.count(rest, shape, array)) catch _ { fail :too_large }
+  if align_down(start, shape.align) != start { fail :misaligned }
+  header_size = shape.finished_header_size()
+  if header_size > bytes.size - start { fail :cut_short }
+
+  size = headers.checked_end(bytes[start..], shape, header_size, 0, shape.items.size) catch _ {
+    fail :too_large
   }
 
-  if size > rest.size { fail :cut_short }
+  if size > bytes.size - start { fail :cut_short }
   size
 }
 
@@ -86,6 +90,19 @@ pub inline fn count(record: [u8], shape: Shape, array: Size) -> Size {
 
 // Returns where an array starts in its record, or 0 if it's empty.
 pub inline fn offset(record: [u8], shape: Shape, array: Size) -> Size {
+  require array < shape.items.size, shape.finished_header_size() <= record.size
+  claim result % shape.items[array].align == 0
+  claim if result > 0 {
+    result + headers.stated_count(record, shape, array) * shape.items[array].size
+      == stated_end(record, shape, array + 1)
+  }
+
+  claim if result > 0 {
+    result >= stated_end(record, shape, array)
+  } else {
+    headers.stated_count(record, shape, array) == 0
+  }
+
   if count(record, shape, array) == 0 { return 0 }
   align_up(end_before(record, shape, array), shape.items[array].align)
 }
@@ -101,10 +118,32 @@ pub inline fn items(record: [u8], shape: Shape, array: Size) -> edit [u8] {
 
 // Returns where the arrays before this one end, when they're packed tight.
 inline fn end_before(record: [u8], shape: Shape, array: Size) -> Size {
+  require array <= shape.items.size, shape.finished_header_size() <= record.size
+  claim result == stated_end(record, shape, array)
+
   var end = shape.finished_header_size()
   for other in 0..array {
+    invariant end == stated_end(record, shape, other)
+
     end = shape.items[other].end_after(end, headers.size(record, shape, other))
   }
 
   end
+}
+
+// Whether `start` is aligned, and the counts there describe a record that ends inside the bytes.
+internal spec fn holds_record(bytes: [u8], shape: Shape, start: Size) -> Bool {
+  start % shape.align == 0
+    and start <= bytes.size
+    and stated_size(bytes[start..], shape) <= min(bytes.size - start, max_size)
+}
+
+// The size that a finished record's counts add up to.
+internal spec fn stated_size(record: [u8], shape: Shape) -> Int {
+  stated_end(record, shape, shape.items.size)
+}
+
+// Where its counts say that its first few arrays end.
+internal spec fn stated_end(record: [u8], shape: Shape, arrays: Int) -> Int {
+  headers.tight_end(record, shape, shape.finished_header_size(), 0, arrays)
 }

@@ -70,6 +70,10 @@ pub inline fn Record.item(self, array: L, at: Int) -> edit [u8] {
 // every method that can fail, it changes nothing if it does.
 pub fn Record.resize(edit self, array: L, new_count: Int) fails TooLarge {
   require new_count >= 0
+  claim if fails { @block == old @block }
+  claim if @block.size != old @block.size {
+    headers.size_with_count(old @block, L.shape, array.index(), new_count) > old @block.size
+  }
 
   hint.no_inline()
   if not blocks.try_resize(edit @block, L.shape, array.index(), new_count) {
@@ -199,6 +203,7 @@ pub inline fn Finished.offset(self, array: L) -> Size {
 
 // Returns the bytes of all of an array's items.
 pub inline fn Finished.items(self, array: L) -> [u8] {
+  // allow(slow-guard): the shape is a constant, so the loop is unrolled into a few additions.
   finished.items(@bytes, L.shape, array.index())
 }
 
