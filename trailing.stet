@@ -6,7 +6,6 @@
 
 pub module
 
-import hint
 import ./blocks
 import ./finished
 import ./headers
@@ -75,14 +74,12 @@ pub fn Record.resize(edit self, array: L, new_count: Int) fails TooLarge {
     headers.size_with_count(old @block, L.shape, array.index(), new_count) > old @block.size
   }
 
-  hint.no_inline()
   if not blocks.try_resize(edit @block, L.shape, array.index(), new_count) {
     @resize_in_larger_block(array.index(), new_count)
   }
 }
 
 fn Record.resize_in_larger_block(edit self, array: Size, new_count: Int) fails TooLarge {
-  hint.no_inline()
   needed = blocks.needed_size(@block, L.shape, array, new_count)
   var larger = List.filled(larger_block_size(@block.size, needed), u8(0))
   blocks.resize_into(@block, edit larger, L.shape, array, new_count) catch blocks.NeedsBlock(_) {
