@@ -136,9 +136,13 @@ pub inline fn resize_into(block: [u8], edit target: [u8], shape: Shape, array: S
   needed = needed_size(block, shape, array, new_count)
   if needed > target.size { fail NeedsBlock { size: needed } }
 
-  // The other arrays share half of the spare room, and this one gets the rest.
+  // The other arrays that have items share half of the spare room, and this one gets the rest.
   spare = target.size - needed
-  others = shape.items.size - 1
+  var others = 0
+  for other in 0..shape.items.size {
+    others += Int(other != array and headers.count(block, shape, other) > 0)
+  }
+
   share = if others == 0 { 0 } else { align_down(spare / (2 * others), shape.align) }
   own_share = align_down(spare - share * others, shape.align)
 
@@ -152,7 +156,9 @@ pub inline fn resize_into(block: [u8], edit target: [u8], shape: Shape, array: S
     target[start..start + kept.size].copy_from(kept)
     target[start + kept.size..start + size].fill(0)
     headers.set_start(edit target, shape, other, start)
-    end = item.end_after(end, size) + if other == array { own_share } else { share }
+    if size > 0 {
+      end = start + size + if other == array { own_share } else { share }
+    }
   }
 }
 

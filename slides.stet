@@ -151,10 +151,9 @@ fn carry_out(edit block: [u8], shape: Shape, array: Size, plan: Plan) {
 
   var limit = plan.push.limit
   for other in reverse array + 1..plan.push.wall {
-    limit -= share
     size = headers.size(block, shape, other)
     if size == 0 { continue }
-    limit = align_down(limit - size, shape.items[other].align)
+    limit = align_down(limit - share - size, shape.items[other].align)
     move(edit block, shape, other, limit)
   }
 
@@ -162,13 +161,10 @@ fn carry_out(edit block: [u8], shape: Shape, array: Size, plan: Plan) {
   var end = left_wall_end(block, shape, first) + if first > 0 { share } else { 0 }
   for other in first..=array {
     size = headers.size(block, shape, other)
-    if size > 0 or other == array {
-      start = align_up(end, shape.items[other].align)
-      move(edit block, shape, other, start)
-      end = start + size
-    }
-
-    end += share
+    if size == 0 and other != array { continue }
+    start = align_up(end, shape.items[other].align)
+    move(edit block, shape, other, start)
+    end = start + size + share
   }
 }
 
@@ -176,19 +172,19 @@ fn carry_out(edit block: [u8], shape: Shape, array: Size, plan: Plan) {
 // left wall. Moving an array costs the same however far it goes, and if these were packed tight,
 // two arrays that grew in turn would move every time. They share a quarter, which moved fewer bytes
 // than a half or an eighth over a mix of growth patterns, and the growing array keeps the rest.
+// An empty array gets none, since it may never be used, and taking room back costs a move.
 inline fn spare_share(block: [u8], shape: Shape, array: Size, plan: Plan) -> Size {
   first = plan.first else array
   has_left_wall = plan.first is not none and first > 0
-  others = plan.push.wall - first - 1 + Int(has_left_wall)
-  if others == 0 { return 0 }
-
-  // A multiple of every alignment in the run shifts it without adding any padding.
-  var align = shape.items[array].align
+  var others = Int(has_left_wall), align = shape.items[array].align
   for other in first..plan.push.wall {
-    if headers.count(block, shape, other) > 0 { align = max(align, shape.items[other].align) }
+    if other == array or headers.count(block, shape, other) == 0 { continue }
+    others += 1
+    align = max(align, shape.items[other].align)
   }
 
-  align_down(plan.push.spare / (4 * others), align)
+  // A multiple of every alignment in the run shifts it without adding any padding.
+  if others == 0 { 0 } else { align_down(plan.push.spare / (4 * others), align) }
 }
 
 inline fn move(edit block: [u8], shape: Shape, array: Size, to: Size) {

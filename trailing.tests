@@ -219,3 +219,13 @@ test "any header is either refused, or describes arrays inside the bytes" (
     )
   }
 }
+
+test "an array that grows alone moves only when the block is replaced" {
+  part = each(Part.all)
+  var record = Record<Part>.new(room: 0)
+  for count in 1..=2000 {
+    (block_size, offset) = (record.block_size(), record.offset(part))
+    record.resize(part, count)
+    expect record.offset(part) == offset or record.block_size() > block_size
+  }
+}
