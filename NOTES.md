@@ -13,3 +13,12 @@
 5. A count that would overflow the size calculation is refused, and a refused change leaves every byte as it was.
 6. A finished record has no spare room, and reads back as I wrote it, whatever is stored around it.
 7. Damaged bytes never make a reader of finished records crash or read outside them.
+
+## Other rules
+- An empty array takes no room and no padding, and its offset is 0.
+- An item's size is at least 1, and is a multiple of its alignment, which is a power of two. A shape has at least one array.
+- "Fewest bytes" is judged one change at a time, and counts whole arrays that change place. `insert` and `remove` then shift the array's later items, as a list does.
+- Shrinking moves no array, and a Record never gives its block back. When it needs a larger one, it doubles, or takes the size that's needed if that's more.
+- Items that `resize` adds are zeros, and so is all the padding in and between finished records.
+- A finished record has no padding at its end. The next one is padded in front, so records of different shapes can share a list, though `each` reads only one kind.
+- Finished records have no tag or checksum. Bytes that are read with another shape, or from an aligned offset where no record starts, may be accepted and give wrong items.
