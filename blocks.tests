@@ -1,5 +1,5 @@
 import random
-import ./model { FieldsSize, Kind, Kinds, Model }
+import ./model { FieldsSize, Kind, Kinds, Model, items_around }
 
 const node = shape_of([:word, :pointer, :byte], 2)
 
@@ -150,7 +150,7 @@ fn takes_best_step(
   least == moved
 }
 
-// Puts arrays of bytes wherever the test says, as a start and a count for each.
+// Puts arrays wherever the test says, as a start and a count for each.
 fn arranged(shape: Shape, block_size: Size, places: [(Int, Int)]) -> List<u8> {
   var block = new_block(shape, block_size - shape.header_size())
   for array, (start, size) in places {
@@ -203,6 +203,28 @@ test "the same holds through long runs in a crowded block" {
   }
 }
 
+test "the same holds for large alignments" {
+  set_time_limit(120s)
+  align = each(32, 64, 256)
+  var rng = random.new(each(0..4))
+  shape = Shape.new(items_around(u32(align)), u32(rng.below(10)))
+  var block = new_block(shape, 8 * align + rng.below(4 * align)), model = Model.new(shape)
+  for _ in 0..100 {
+    array = rng.below(shape.items.size)
+    now = model.count(array)
+    new_count = if rng.below(3) == 0 { rng.below(now + 1) } else { now + 1 }
+    expect takes_best_step(edit block, shape, edit model, array, new_count)
+  }
+}
+
+test "an array that's pushed to the right keeps a large alignment" {
+  align = each(32, 64, 4096)
+  shape = Shape.new([Kind.byte.item, Item { size: u32(align), align: u32(align) }])
+  var block = arranged(shape, 4 * align - 1, [(16, align - 16), (align, 1)])
+  resize(edit block, shape, 0, align - 15)
+  expect offsets(block, shape) == [16, 2 * align]
+}
+
 test "arrays that grow in turn don't move each other every time" {
   var block = new_block(node, 13 * 5000 + 4), moved = 0
   for new_count in 1..=5000 {
@@ -249,6 +271,21 @@ test "a record moves to any block that it fits, and to no smaller one" (
     expect target.all(byte => byte == 0xee)
 
     resize_into(block, edit target, shape, array, new_count)
+    block = target
+    expect matches(block, shape, model)
+    overwrite(edit block, shape, edit model, array)
+  }
+}
+
+test "a record keeps large alignments when it moves to another block" {
+  align = each(32, 64, 4096)
+  shape = Shape.new(items_around(u32(align)), 3)
+  extra_room = each(0, 48, 9 * align + 16)
+  var block = new_block(shape, 0), model = Model.new(shape)
+  for array in [4, 0, 1, 3, 2, 0] {
+    model.resize(array, model.count(array) + 1)
+    var target = List.filled(model.smallest_block() + extra_room, u8(0xee))
+    resize_into(block, edit target, shape, array, model.count(array))
     block = target
     expect matches(block, shape, model)
     overwrite(edit block, shape, edit model, array)

@@ -1,4 +1,4 @@
-import ./model { FieldsSize, Kind, Kinds, Model }
+import ./model { FieldsSize, Kind, Kinds, Model, items_around }
 
 const node = Shape.new([Kind.word.item, Kind.pointer.item, Kind.byte.item], fields_size: 2)
 
@@ -74,4 +74,23 @@ test "a squeezed record has only its header, its items and the padding that they
     expect count(record, shape, array) == model.count(array)
     expect offset(record, shape, array) % kind.item.align == 0
   }
+}
+
+test "a squeezed record keeps large alignments, and can only start at a multiple of the largest" {
+  align = each(32, 64, 4096)
+  shape = Shape.new(items_around(u32(align)))
+  var block = List.filled(8 * align, u8(0xee)), model = Model.new(shape)
+  blocks.init(edit block, shape)
+  for array, item in shape.items {
+    blocks.resize(edit block, shape, array, 1)
+    model.arrays[array] = model.fresh_bytes(item.size)
+    blocks.items(edit block, shape, array).copy_from(model.arrays[array])
+  }
+
+  var stored = List.filled(9 * align, u8(0xee))
+  _ = squeeze(block, edit stored[align..], shape)
+  record = record_at(stored, shape, align)
+  expect record == model.finished_bytes()
+  expect shape.items.size.all_below(array => items(record, shape, array) == model.arrays[array])
+  expect record_at(stored, shape, align / 2) fails :misaligned
 }

@@ -15,6 +15,17 @@ pub table Kind | item: Item {
 pub type Kinds = List<Kind> where 1 <= it.size <= 6
 pub type FieldsSize = u32 where it <= 9
 
+// Small items among ones that are aligned like a wide vector, a cache line or a page.
+pub fn items_around(align: u32) -> List<Item> {
+  [
+    Item { size: align / 4 + 1, align: 1 },
+    Item { size: align, align },
+    Item { size: 12, align: 4 },
+    Item { size: align / 2, align: align / 2 },
+    Item { size: 2 * align, align },
+  ]
+}
+
 pub data Model { items: List<Item>, fields: List<u8>, arrays: List<List<u8>>, bytes_made: Int = 0 }
 
 pub fn Model.new(shape: Shape) -> Model {

@@ -21,6 +21,13 @@ test "a record is as aligned as its strictest part" {
   expect Shape.new([pointer], fields_size: 16, fields_align: 16).align == 16
 }
 
+test "that holds for every alignment that an item or the fields can have" {
+  align = u32(1) << each(2..32)
+  strict = Item { size: align, align }
+  expect Shape.new([byte, strict, word]).align == align
+  expect Shape.new([byte], fields_align: align).align == align
+}
+
 test "the largest record is accepted, and one more byte is refused" {
   expect node.block_size([0, 0, max_size - 28]) == max_size
   expect node.block_size([0, 0, max_size - 27]) fails TooLarge {}

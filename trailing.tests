@@ -160,6 +160,38 @@ test "finished records read back as they were written" (
   }
 }
 
+table Buffer | item: Item {
+  tags       | Item { size: 1, align: 1 }
+  lines      | Item { size: 64, align: 64 }
+  pages      | Item { size: 4096, align: 4096 }
+}
+
+Buffer is Layout {
+  shape = Shape.new(Buffer.all.map(buffer => buffer.item))
+
+  fn index(self) -> Size { Int(self) }
+}
+
+test "a record keeps large alignments as it grows, and once it's finished" {
+  var record = Record<Buffer>.new(), model = Model.new(Buffer.shape)
+  var bytes: List<u8> = [7], expected: List<u8> = [7], starts = List<Size>()
+  for buffer in [Buffer.lines, :tags, :pages, :lines, :tags, :pages] {
+    added = model.fresh_bytes(if buffer is :tags { 70 } else { buffer.item.size })
+    record.extend(buffer, added)
+    model.arrays[Int(buffer)].extend(added)
+    expect model.allows(Buffer.all.map(array => record.offset(array)), record.block_size())
+
+    while expected.size % 4096 != 0 { expected.push(0) }
+    starts.push(expected.size)
+    expected.extend(model.finished_bytes())
+    expect record.finish(edit bytes) == starts.last() and bytes == expected
+  }
+
+  var seen = List<Size>()
+  Finished<Buffer>.each(bytes[4096..], found => seen.push(4096 + found.start))
+  expect seen == starts
+}
+
 fn stored_notes(notes: [Str]) -> List<u8> {
   var bytes = List<u8>()
   for note in notes {

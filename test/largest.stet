@@ -22,8 +22,23 @@ fn check(holds: Bool, what: Str) {
   if not holds { panic("expected that {what}") }
 }
 
-fn refuses(edit record: Record<Part>, part: Part) -> Bool {
-  record.push(part, List.filled(part.item.size, u8(1))) catch _ { return true }
+type Growth = push | extend | insert | resize
+
+// Whether one more item is refused, and the array stays where it was with the count that it had.
+fn refuses(edit record: Record<Part>, part: Part, growth: Growth) -> Bool {
+  item = List.filled(part.item.size, u8(1))
+  (offset, count) = (record.offset(part), record.count(part))
+  {
+    match growth {
+      :push => record.push(part, item)
+      :extend => record.extend(part, item)
+      :insert => record.insert(part, 1, item)
+      :resize => record.resize(part, count + 1)
+    }
+  } catch _ {
+    return record.offset(part) == offset and record.count(part) == count
+  }
+
   false
 }
 
@@ -37,7 +52,10 @@ fn main() {
   record.push(:words, "1234")
   record.push(:words, "5678")
 
-  check(Part.all.all(part => refuses(edit record, part)), "a full record refuses another item")
+  for growth in Growth.all {
+    check(Part.all.all(part => refuses(edit record, part, growth)), "{growth} is refused cleanly")
+  }
+
   check(record.block_size() == max_size, "the block is the same one")
   check(
     record.items(:words) == "12345678" and record.items(:tail) == "the end",
