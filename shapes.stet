@@ -23,6 +23,8 @@ pub type Shape {
   pub readonly align: u32,
 } where items.size > 0 and align.is_power_of_two()
   claim rounded_up(@fields_size, 4) + 8 * @items.size <= max_size
+  claim @align % 4 == 0
+  claim every item in @items { @align % item.align == 0 }
 
 // The counts would make a record of more than max_size bytes.
 pub data TooLarge {}
@@ -36,20 +38,45 @@ TooLarge is Shown {
 pub fn Shape.new(items: [Item], fields_size: u32 = 0, fields_align: u32 = 1) -> Shape {
   require items.size > 0, fields_align.is_power_of_two()
   require Int(fields_size).round_up(word_size) + 2 * word_size * items.size <= max_size
+  claim result.items == items and result.fields_size == fields_size
+  claim result.align % fields_align == 0
+  claim result.align == max(fields_align, 4) or items.any(item => item.align == result.align)
 
   var align = max(fields_align, word_size)
-  for item in items { align = max(align, item.align) }
+  for done, item in items {
+    invariant align.is_power_of_two() and align >= max(fields_align, 4)
+    invariant every earlier in 0..done { items[earlier].align <= align }
+
+    align = max(align, item.align)
+  }
+
+  proof smaller_power_divides(fields_align, align)
+  proof smaller_power_divides(4, align)
+  prove every item in items { align % item.align == 0 } by {
+    smaller_power_divides(item.align, align)
+  }
+
   Shape { items: items.list(), fields_size, align }
 }
 
-internal inline fn Shape.counts_offset(self) -> Size { align_up(@fields_size, word_size) }
+internal inline fn Shape.counts_offset(self) -> Size {
+  claim result == rounded_up(@fields_size, 4)
+
+  align_up(@fields_size, word_size)
+}
 
 internal inline fn Shape.finished_header_size(self) -> Size {
+  claim result == rounded_up(@fields_size, 4) + 4 * @items.size
+
   @counts_offset() + word_size * @items.size
 }
 
 // The size of an open record's header, and so of the smallest block.
-pub inline fn Shape.header_size(self) -> Size { @counts_offset() + 2 * word_size * @items.size }
+pub inline fn Shape.header_size(self) -> Size {
+  claim result == rounded_up(@fields_size, 4) + 8 * @items.size
+
+  @counts_offset() + 2 * word_size * @items.size
+}
 
 // Returns the size of the smallest block that holds an open record with these counts.
 pub fn Shape.block_size(self, counts: [Int]) -> Size fails TooLarge {
@@ -144,4 +171,11 @@ pub spec fn rounded_up(offset: Int, align: Int) -> Int {
   claim result >= offset
 
   if align <= 0 or offset % align == 0 { offset } else { offset - offset % align + align }
+}
+
+internal proof fn smaller_power_divides(small: u32, large: u32) {
+  require small.is_power_of_two(), large.is_power_of_two(), small <= large
+  claim large % small == 0
+
+  prove large & (small - 1) == 0 by bits
 }
