@@ -62,6 +62,7 @@ inline fn size_at(bytes: [u8], shape: Shape, start: Size) -> Size fails Malforme
   claim never panics
   claim succeeds == holds_record(bytes, shape, start)
   claim if succeeds { result == stated_size(bytes[start..], shape) }
+  claim if succeeds { is_whole(bytes[start..start + result], shape) }
 
   if align_down(start, shape.align) != start { fail :misaligned }
   header_size = shape.finished_header_size()
@@ -72,6 +73,7 @@ inline fn size_at(bytes: [u8], shape: Shape, start: Size) -> Size fails Malforme
   }
 
   if size > bytes.size - start { fail :cut_short }
+  proof headers.counts_decide_sizes(bytes[start..], bytes[start..start + size], shape, header_size)
   size
 }
 
@@ -103,6 +105,11 @@ pub inline fn offset(record: [u8], shape: Shape, array: Size) -> Size {
     headers.stated_count(record, shape, array) == 0
   }
 
+  claim result + headers.array_size(record, shape, array) <= stated_size(record, shape)
+
+  prove stated_end(record, shape, array)
+    <= stated_end(record, shape, array + 1)
+    <= stated_size(record, shape)
   if count(record, shape, array) == 0 { return 0 }
   align_up(end_before(record, shape, array), shape.items[array].align)
 }
@@ -121,14 +128,9 @@ inline fn end_before(record: [u8], shape: Shape, array: Size) -> Size {
   require array <= shape.items.size, shape.finished_header_size() <= record.size
   claim result == stated_end(record, shape, array)
 
-  var end = shape.finished_header_size()
-  for other in 0..array {
-    invariant end == stated_end(record, shape, other)
-
-    end = shape.items[other].end_after(end, headers.size(record, shape, other))
+  headers.checked_end(record, shape, shape.finished_header_size(), 0, array) catch _ {
+    panic("the counts overflow, so `record_at` didn't return these bytes")
   }
-
-  end
 }
 
 // Whether `start` is aligned, and the counts there describe a record that ends inside the bytes.
@@ -136,6 +138,11 @@ internal spec fn holds_record(bytes: [u8], shape: Shape, start: Size) -> Bool {
   start % shape.align == 0
     and start <= bytes.size
     and stated_size(bytes[start..], shape) <= min(bytes.size - start, max_size)
+}
+
+// Whether these bytes are one finished record, and nothing more.
+internal spec fn is_whole(record: [u8], shape: Shape) -> Bool {
+  stated_size(record, shape) == record.size <= max_size
 }
 
 // The size that a finished record's counts add up to.

@@ -28,6 +28,8 @@ internal inline fn shrink(edit block: [u8], shape: Shape, array: Size, items: u3
 
 // The number of bytes in an array.
 internal inline fn size(block: [u8], shape: Shape, array: Size) -> Size {
+  claim result == array_size(block, shape, array)
+
   Int(count(block, shape, array)) * shape.items[array].size
 }
 
@@ -41,8 +43,11 @@ internal inline fn checked_end(
   stop: Size,
 ) -> Size fails TooLarge {
   require offset <= max_size, first <= stop <= shape.items.size
+  proved require shape.finished_header_size() <= block.size
   spec exact = tight_end(block, shape, offset, first, stop)
   claim if exact > max_size { fails } else { succeeds and result == exact }
+  claim never panics
+  claim terminates
 
   var end = offset
   for array in first..stop {
@@ -77,6 +82,19 @@ internal spec fn stated_count(block: [u8], shape: Shape, array: Int) -> Int {
   if 0 <= at <= block.size - 4 { little_endian(block[at..at + 4]) } else { 0 }
 }
 
+internal spec fn array_size(block: [u8], shape: Shape, array: Int) -> Int {
+  claim result >= 0
+  claim if 0 <= array < shape.items.size {
+    (result == 0) == (stated_count(block, shape, array) == 0)
+  }
+
+  if 0 <= array < shape.items.size {
+    stated_count(block, shape, array) * shape.items[array].size
+  } else {
+    0
+  }
+}
+
 // The size that an open record would have with no room to spare, if `array` had new_count items.
 internal spec fn size_with_count(block: [u8], shape: Shape, array: Size, new_count: Int) -> Int {
   if array >= shape.items.size { return 0 }
@@ -88,4 +106,19 @@ internal spec fn size_with_count(block: [u8], shape: Shape, array: Size, new_cou
     array + 1,
     shape.items.size,
   )
+}
+
+// Two records that begin with the same fields and counts take the same room.
+internal proof fn counts_decide_sizes(a: [u8], b: [u8], shape: Shape, offset: Int) {
+  spec end = rounded_up(shape.fields_size, 4) + 4 * shape.items.size
+
+  require end <= a.size, end <= b.size, a[..end] == b[..end]
+
+  claim every array in 0..shape.items.size {
+    stated_count(a, shape, array) == stated_count(b, shape, array)
+  }
+
+  claim every stop in 0..shape.items.size + 1 {
+    tight_end(a, shape, offset, 0, stop) == tight_end(b, shape, offset, 0, stop)
+  }
 }

@@ -168,9 +168,14 @@ pub fn Record.finish(self, edit bytes: List<u8>) -> ignorable Size {
 
 // A finished record, which borrows the bytes that it's stored in.
 pub type Finished<L: Layout> { pub readonly bytes: [u8], pub readonly start: Size }
+  claim finished.is_whole(@bytes, L.shape)
+  claim @start % L.shape.align == 0
 
 // Returns the record that begins at `start`. The bytes may come from anywhere.
 pub inline fn Finished.at(bytes: [u8], start: Size) -> Finished<L> fails Malformed {
+  claim never panics
+  claim succeeds == finished.holds_record(bytes, L.shape, start)
+
   Finished { bytes: finished.record_at(bytes, L.shape, start), start }
 }
 
