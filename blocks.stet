@@ -6,7 +6,8 @@
 
 pub module
 
-import ./headers { size_with_count }
+import ./arrangements { is_placed }
+import ./headers { is_sound, size_with_count }
 import ./shapes { align_down, align_up, max_size }
 import ./slides
 
@@ -24,19 +25,41 @@ NeedsBlock is Shown {
 // Makes the block into a record whose arrays are empty and whose fields are zero.
 pub inline fn init(edit block: [u8], shape: Shape) fails NeedsBlock {
   require block.size <= max_size
+  claim fails == (block.size < shape.header_end())
+  claim if succeeds { headers.is_blank(block, shape) } else { block == old block }
 
   if block.size < shape.header_size() { fail NeedsBlock { size: shape.header_size() } }
   block[..shape.header_size()].fill(0)
+  proof headers.zeros_are_blank(block, shape)
 }
 
 // Whether the header describes arrays that are aligned, in order and inside the block. That stays
 // true from `init` on, unless the caller writes over the counts or cuts the block short.
 pub inline fn is_intact(block: [u8], shape: Shape) -> Bool {
+  claim result == is_sound(block, shape)
+  claim never panics
+
   var end = shape.header_size()
   if not end <= block.size <= max_size { return false }
+  spec (all_starts, all_sizes) = (headers.starts(block, shape), headers.sizes(block, shape))
   for array, item in shape.items {
+    invariant shape.header_end() <= end <= block.size
+    invariant end == shape.header_end()
+      or any earlier in 0..array { end == all_starts[earlier] + all_sizes[earlier] }
+    invariant every earlier in 0..array {
+      is_placed(shape, earlier, all_starts[earlier], all_sizes[earlier], block.size)
+        and all_starts[earlier] + all_sizes[earlier] <= end
+    }
+
+    invariant every later in 0..array {
+      every earlier in 0..later {
+        all_sizes[later] == 0 or all_starts[earlier] + all_sizes[earlier] <= all_starts[later]
+      }
+    }
+
     start = Int(headers.start(block, shape, array))
     size = u64(headers.count(block, shape, array)) * u64(item.size)
+    prove start == all_starts[array] and size == all_sizes[array]
     if start == 0 and size == 0 { continue }
     if not end <= start < block.size or align_down(start, item.align) != start { return false }
     if not 0 < size <= u64(block.size - start) { return false }

@@ -1,4 +1,5 @@
 // Reads and writes the counts and starts in a record's header. Only an open record has starts.
+import ./arrangements { is_arranged }
 import ./shapes { Shape, TooLarge, exact_end, max_size, rounded_up, word_size }
 
 internal inline fn count(block: [u8], shape: Shape, array: Size) -> u32 {
@@ -13,6 +14,8 @@ internal inline fn set_count(edit block: [u8], shape: Shape, array: Size, items:
 
 // An array starts at 0 exactly when it's empty.
 internal inline fn start(block: [u8], shape: Shape, array: Size) -> u32 {
+  claim result == stated_start(block, shape, array)
+
   block.load_le32(shape.finished_header_size() + word_size * array)
 }
 
@@ -78,8 +81,23 @@ internal spec fn tight_end(block: [u8], shape: Shape, offset: Int, first: Int, s
 }
 
 internal spec fn stated_count(block: [u8], shape: Shape, array: Int) -> Int {
-  at = rounded_up(shape.fields_size, 4) + 4 * array
-  if 0 <= at <= block.size - 4 { little_endian(block[at..at + 4]) } else { 0 }
+  word_at(block, rounded_up(shape.fields_size, 4) + 4 * array)
+}
+
+internal spec fn stated_start(block: [u8], shape: Shape, array: Int) -> Int {
+  word_at(block, shape.counts_end() + 4 * array)
+}
+
+spec fn word_at(block: [u8], at: Int) -> Int {
+  opaque
+
+  claim 0 <= result <= max_size
+
+  if not 0 <= at <= block.size - 4 { return 0 }
+  Int(block[at])
+    + 0x100 * Int(block[at + 1])
+    + 0x1_0000 * Int(block[at + 2])
+    + 0x100_0000 * Int(block[at + 3])
 }
 
 internal spec fn array_size(block: [u8], shape: Shape, array: Int) -> Int {
@@ -93,6 +111,36 @@ internal spec fn array_size(block: [u8], shape: Shape, array: Int) -> Int {
   } else {
     0
   }
+}
+
+internal spec fn starts(block: [u8], shape: Shape) -> [Int] {
+  opaque
+
+  claim result.size == shape.items.size
+  claim every array in 0..result.size { result[array] == stated_start(block, shape, array) }
+
+  range_list(0, shape.items.size).map(array => stated_start(block, shape, array))
+}
+
+internal spec fn sizes(block: [u8], shape: Shape) -> [Int] {
+  opaque
+
+  claim result.size == shape.items.size
+  claim every array in 0..result.size { result[array] == array_size(block, shape, array) }
+
+  range_list(0, shape.items.size).map(array => array_size(block, shape, array))
+}
+
+// Whether an open record's header describes arrays that are well placed in its block.
+internal spec fn is_sound(block: [u8], shape: Shape) -> Bool {
+  is_arranged(shape, starts(block, shape), sizes(block, shape), block.size)
+}
+
+// Whether a block holds an open record whose arrays are empty and whose fields are zero.
+internal spec fn is_blank(block: [u8], shape: Shape) -> Bool {
+  is_sound(block, shape)
+    and (every at in 0..shape.fields_size { block[at] == 0 })
+    and every array in 0..shape.items.size { stated_count(block, shape, array) == 0 }
 }
 
 // The size that an open record would have with no room to spare, if `array` had new_count items.
@@ -120,5 +168,15 @@ internal proof fn counts_decide_sizes(a: [u8], b: [u8], shape: Shape, offset: In
 
   claim every stop in 0..shape.items.size + 1 {
     tight_end(a, shape, offset, 0, stop) == tight_end(b, shape, offset, 0, stop)
+  }
+}
+
+internal proof fn zeros_are_blank(block: [u8], shape: Shape) {
+  require shape.header_end() <= block.size <= max_size
+  require every at in 0..shape.header_end() { block[at] == 0 }
+  claim is_blank(block, shape)
+
+  prove every array in 0..shape.items.size {
+    stated_count(block, shape, array) == 0 and stated_start(block, shape, array) == 0
   }
 }

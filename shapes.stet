@@ -66,14 +66,14 @@ internal inline fn Shape.counts_offset(self) -> Size {
 }
 
 internal inline fn Shape.finished_header_size(self) -> Size {
-  claim result == rounded_up(@fields_size, 4) + 4 * @items.size
+  claim result == @counts_end()
 
   @counts_offset() + word_size * @items.size
 }
 
 // The size of an open record's header, and so of the smallest block.
 pub inline fn Shape.header_size(self) -> Size {
-  claim result == rounded_up(@fields_size, 4) + 8 * @items.size
+  claim result == @header_end()
 
   @counts_offset() + 2 * word_size * @items.size
 }
@@ -137,17 +137,25 @@ internal inline fn Item.end_after(self, offset: Size, size: Size) -> Size {
 internal inline fn align_up(offset: Size, align: u32) -> Size {
   require align.is_power_of_two()
   claim result == rounded_up(offset, align)
+  claim is_multiple(result, align) and offset <= result < offset + align
 
   (offset + align - 1) & ~(Int(align) - 1)
 }
 
 internal inline fn align_down(offset: Size, align: u32) -> Size {
   require align.is_power_of_two()
+  claim result == offset - offset % align
+  claim is_multiple(result, align) and result <= offset < result + align
+  claim (result == offset) == is_multiple(offset, align)
 
   offset & ~(Int(align) - 1)
 }
 
 // The claims are written in terms of these definitions, whose arithmetic can't overflow.
+
+// Where the header of a finished record ends, and where that of an open one does.
+pub spec fn Shape.counts_end(self) -> Int { rounded_up(@fields_size, 4) + 4 * @items.size }
+pub spec fn Shape.header_end(self) -> Int { rounded_up(@fields_size, 4) + 8 * @items.size }
 
 // The size of a header and its first few arrays, with no room to spare.
 pub spec fn exact_size(header_size: Int, items: [Item], counts: [Int], arrays: Int) -> Int {
@@ -171,6 +179,13 @@ pub spec fn rounded_up(offset: Int, align: Int) -> Int {
   claim result >= offset
 
   if align <= 0 or offset % align == 0 { offset } else { offset - offset % align + align }
+}
+
+// It's opaque because a remainder by a variable slows down every proof that sees it.
+pub spec fn is_multiple(number: Int, align: Int) -> Bool {
+  opaque
+
+  align > 0 and number >= 0 and number % align == 0
 }
 
 internal proof fn smaller_power_divides(small: u32, large: u32) {
