@@ -6,9 +6,9 @@
 
 pub module
 
-import ./arrangements { is_placed }
-import ./headers { is_sound, size_with_count }
-import ./shapes { align_down, align_up, max_size }
+import ./arrangements { is_arranged_before, is_placed, others_in, packed_end }
+import ./headers { contents, is_resized, is_sound, resized, size_with_count }
+import ./shapes { align_down, align_up, is_multiple, max_size }
 import ./slides
 
 pub type Item = shapes.Item
@@ -46,19 +46,10 @@ pub inline fn is_intact(block: [u8], shape: Shape) -> Bool {
     invariant shape.header_end() <= end <= block.size
     invariant end == shape.header_end()
       or any earlier in 0..array { end == all_starts[earlier] + all_sizes[earlier] }
-    invariant every earlier in 0..array {
-      is_placed(shape, earlier, all_starts[earlier], all_sizes[earlier], block.size)
-        and all_starts[earlier] + all_sizes[earlier] <= end
-    }
-
-    invariant every later in 0..array {
-      every earlier in 0..later {
-        all_sizes[later] == 0 or all_starts[earlier] + all_sizes[earlier] <= all_starts[later]
-      }
-    }
+    invariant is_arranged_before(shape, all_starts, all_sizes, block.size, array, end)
 
     start = Int(headers.start(block, shape, array))
-    size = u64(headers.count(block, shape, array)) * u64(item.size)
+    size = headers.unchecked_size(block, shape, array)
     prove start == all_starts[array] and size == all_sizes[array]
     if start == 0 and size == 0 { continue }
     if not end <= start < block.size or align_down(start, item.align) != start { return false }
@@ -92,7 +83,7 @@ pub inline fn offset(block: [u8], shape: Shape, array: Size) -> Size {
 // Returns the bytes of all of an array's items.
 pub inline fn items(block: [u8], shape: Shape, array: Size) -> edit [u8] {
   require array < shape.items.size, shape.header_size() <= block.size
-  require offset(block, shape, array) + headers.size(block, shape, array) <= block.size
+  require offset(block, shape, array) + headers.unchecked_size(block, shape, array) <= block.size
 
   start = offset(block, shape, array)
   block[start..start + headers.size(block, shape, array)]
@@ -153,36 +144,132 @@ pub inline fn resize_into(block: [u8], edit target: [u8], shape: Shape, array: S
   require array < shape.items.size, new_count >= 0, is_intact(block, shape), target.size <= max_size
   claim fails == (size_with_count(block, shape, array, new_count) > target.size)
   claim if fails { target == old target }
+  claim if fails TooLarge(_) { size_with_count(block, shape, array, new_count) > max_size }
+  claim if fails NeedsBlock(asked) {
+    asked.size == size_with_count(block, shape, array, new_count) <= max_size
+  }
+
+  claim if succeeds { is_resized(block, target, shape, array, new_count) }
   claim never allocates
-  tested claim if succeeds { is_intact(target, shape) }
+  claim never panics
 
   needed = needed_size(block, shape, array, new_count)
   if needed > target.size { fail NeedsBlock { size: needed } }
+
+  spec wanted = headers.sizes(block, shape).with_item_at(array, new_count * shape.items[array].size)
+  proof headers.size_with_count_is_packed(block, shape, array, new_count)
+  proof arrangements.split_run(shape, wanted, shape.header_end(), 0, array + 1, wanted.size)
+  prove wanted[array] <= max_size
+  prove new_count <= max_size
 
   // The other arrays that have items share half of the spare room, and this one gets the rest.
   spare = target.size - needed
   var others = 0
   for other in 0..shape.items.size {
+    invariant others == others_in(wanted, array, 0, other) and others <= other
+
     others += Int(other != array and headers.count(block, shape, other) > 0)
   }
 
   share = if others == 0 { 0 } else { align_down(spare / (2 * others), shape.align) }
+  prove 0 <= share * others <= spare
   own_share = align_down(spare - share * others, shape.align)
+  prove is_multiple(share, shape.align)
 
   var end = shape.header_size()
   target[..end].copy_from(block[..end])
+  proof headers.same_header(block, target, shape)
   headers.set_count(edit target, shape, array, u32(new_count))
+
+  // How much further along `end` may be than if there were no room to spare.
+  spec var slack = 0
   for other, item in shape.items {
+    invariant target.size == old target.size and headers.same_fields(block, target, shape)
+    invariant headers.counts(target, shape)
+      == headers.counts(block, shape).with_item_at(array, new_count)
+    invariant headers.sizes(target, shape) == wanted
+    invariant slack
+      == share * others_in(wanted, array, 0, other) + if other > array { own_share } else { 0 }
+    invariant is_multiple(slack, shape.align)
+    invariant shape.header_end()
+      <= end
+      <= packed_end(shape, wanted, shape.header_end(), 0, other) + slack
+    invariant is_arranged_before(
+      shape,
+      headers.starts(target, shape),
+      wanted,
+      target.size,
+      other,
+      end,
+    )
+    invariant every earlier in 0..other {
+      contents(target, shape, earlier) == resized(contents(block, shape, earlier), wanted[earlier])
+    }
+
+    proof {
+      arrangements.split_run(shape, wanted, shape.header_end(), 0, other + 1, wanted.size)
+      arrangements.others_add_up(wanted, array, 0, other + 1, wanted.size)
+      mul_monotonic(others_in(wanted, array, 0, other + 1), others, share)
+      prove is_multiple(shape.align, item.align)
+      shapes.multiple_of_multiple(slack, shape.align, item.align)
+      shapes.slack_adds_no_padding(
+        end,
+        packed_end(shape, wanted, shape.header_end(), 0, other),
+        slack,
+        item.align,
+      )
+      shapes.multiples_add(slack, share, shape.align)
+      shapes.multiples_add(slack, own_share, shape.align)
+    }
+
+    prove packed_end(shape, wanted, shape.header_end(), 0, other + 1) + slack <= target.size
+    prove wanted[other] <= target.size
     size = headers.size(target, shape, other)
     start = if size == 0 { 0 } else { align_up(end, item.align) }
-    kept = items(block, shape, other).first_items(size)
-    target[start..start + kept.size].copy_from(kept)
-    target[start + kept.size..start + size].fill(0)
-    headers.set_start(edit target, shape, other, start)
+    prove start + size <= packed_end(shape, wanted, shape.header_end(), 0, other + 1) + slack
+    prove is_placed(shape, other, start, wanted[other], target.size)
+    copy_array(block, edit target, shape, other, start)
     if size > 0 {
       end = start + size + if other == array { own_share } else { share }
     }
+
+    spec slack += if other == array { own_share } else if size > 0 { share } else { 0 }
   }
+}
+
+// Copies an array to `start` in the target, whose header already has its count.
+inline fn copy_array(block: [u8], edit target: [u8], shape: Shape, array: Size, start: Size) {
+  spec old_starts = headers.starts(old target, shape)
+  spec new_sizes = headers.sizes(old target, shape)
+  proved require array < shape.items.size,
+    is_sound(block, shape),
+    shape.header_end() <= target.size <= max_size
+  proved require is_placed(shape, array, start, new_sizes[array], target.size)
+  claim target.size == old target.size and headers.same_fields(old target, target, shape)
+  claim headers.same_counts(old target, target, shape)
+  claim headers.starts(target, shape) == old_starts.with_item_at(array, start)
+  claim contents(target, shape, array) == resized(contents(block, shape, array), new_sizes[array])
+  claim every other in 0..array {
+    if is_placed(shape, other, old_starts[other], new_sizes[other], target.size)
+        and (start == 0 or old_starts[other] + new_sizes[other] <= start) {
+      contents(target, shape, other) == contents(old target, shape, other)
+    }
+  }
+
+  claim never panics
+
+  prove headers.array_size(target, shape, array) == new_sizes[array]
+  prove start + headers.array_size(target, shape, array) <= target.size
+  prove shape.header_end() <= block.size <= max_size
+  prove headers.stated_start(block, shape, array) + headers.array_size(block, shape, array)
+    <= block.size
+  size = headers.size(target, shape, array)
+  kept = items(block, shape, array).first_items(size)
+  target[start..start + kept.size].copy_from(kept)
+  target[start + kept.size..start + size].fill(0)
+  prove target[start..start + size] == resized(contents(block, shape, array), size)
+  proof headers.same_header(old target, target, shape)
+  headers.set_start(edit target, shape, array, start)
 }
 
 // Returns the size of the smallest block that would hold the record if `array` had new_count items.

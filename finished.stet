@@ -117,7 +117,7 @@ pub inline fn offset(record: [u8], shape: Shape, array: Size) -> Size {
 // Returns the bytes of all of an array's items.
 pub inline fn items(record: [u8], shape: Shape, array: Size) -> edit [u8] {
   require array < shape.items.size, shape.finished_header_size() <= record.size
-  require offset(record, shape, array) + headers.size(record, shape, array) <= record.size
+  require offset(record, shape, array) + headers.unchecked_size(record, shape, array) <= record.size
 
   start = offset(record, shape, array)
   record[start..start + headers.size(record, shape, array)]

@@ -1,25 +1,43 @@
 // Reads and writes the counts and starts in a record's header. Only an open record has starts.
-import ./arrangements { is_arranged }
+import ./arrangements { is_arranged, packed_end }
 import ./shapes { Shape, TooLarge, exact_end, max_size, rounded_up, word_size }
 
 internal inline fn count(block: [u8], shape: Shape, array: Size) -> u32 {
+  require array < shape.items.size, shape.finished_header_size() <= block.size
   claim result == stated_count(block, shape, array)
+  claim never panics
 
   block.load_le32(shape.counts_offset() + word_size * array)
 }
 
 internal inline fn set_count(edit block: [u8], shape: Shape, array: Size, items: u32) {
+  require array < shape.items.size, shape.header_size() <= block.size
+  claim same_outside(old block, block, shape.fields_size, shape.header_end())
+  claim counts(block, shape) == counts(old block, shape).with_item_at(array, items)
+  claim sizes(block, shape)
+    == sizes(old block, shape).with_item_at(array, items * shape.items[array].size)
+  claim starts(block, shape) == starts(old block, shape)
+  claim never panics
+
   block.store_le32(shape.counts_offset() + word_size * array, items)
 }
 
 // An array starts at 0 exactly when it's empty.
 internal inline fn start(block: [u8], shape: Shape, array: Size) -> u32 {
-  claim result == stated_start(block, shape, array)
+  require array < shape.items.size, shape.header_size() <= block.size
+  claim result == starts(block, shape)[array]
+  claim never panics
 
   block.load_le32(shape.finished_header_size() + word_size * array)
 }
 
 internal inline fn set_start(edit block: [u8], shape: Shape, array: Size, offset: Int) {
+  require array < shape.items.size, shape.header_size() <= block.size, 0 <= offset <= max_size
+  claim same_outside(old block, block, shape.fields_size, shape.header_end())
+  claim same_counts(old block, block, shape)
+  claim starts(block, shape) == starts(old block, shape).with_item_at(array, offset)
+  claim never panics
+
   block.store_le32(shape.finished_header_size() + word_size * array, u32(offset))
 }
 
@@ -31,9 +49,21 @@ internal inline fn shrink(edit block: [u8], shape: Shape, array: Size, items: u3
 
 // The number of bytes in an array.
 internal inline fn size(block: [u8], shape: Shape, array: Size) -> Size {
-  claim result == array_size(block, shape, array)
+  require array < shape.items.size, shape.finished_header_size() <= block.size
+  require unchecked_size(block, shape, array) <= 1 << 56
+  claim result == sizes(block, shape)[array]
+  claim never panics
 
-  Int(count(block, shape, array)) * shape.items[array].size
+  Size(unchecked_size(block, shape, array))
+}
+
+// The same for a count that needn't be trusted, since this product can't overflow.
+internal inline fn unchecked_size(block: [u8], shape: Shape, array: Size) -> u64 {
+  require array < shape.items.size, shape.finished_header_size() <= block.size
+  claim result == sizes(block, shape)[array]
+  claim never panics
+
+  u64(count(block, shape, array)) * u64(shape.items[array].size)
 }
 
 // Returns where the arrays from `first` up to `stop` would end, if they followed `offset` with no
@@ -113,6 +143,15 @@ internal spec fn array_size(block: [u8], shape: Shape, array: Int) -> Int {
   }
 }
 
+internal spec fn counts(block: [u8], shape: Shape) -> [Int] {
+  opaque
+
+  claim result.size == shape.items.size
+  claim every array in 0..result.size { result[array] == stated_count(block, shape, array) }
+
+  range_list(0, shape.items.size).map(array => stated_count(block, shape, array))
+}
+
 internal spec fn starts(block: [u8], shape: Shape) -> [Int] {
   opaque
 
@@ -143,10 +182,79 @@ internal spec fn is_blank(block: [u8], shape: Shape) -> Bool {
     and every array in 0..shape.items.size { stated_count(block, shape, array) == 0 }
 }
 
+internal spec fn same_counts(a: [u8], b: [u8], shape: Shape) -> Bool {
+  counts(a, shape) == counts(b, shape) and sizes(a, shape) == sizes(b, shape)
+}
+
+// The bytes of an open record's array.
+internal spec fn contents(block: [u8], shape: Shape, array: Int) -> [u8] {
+  require 0 <= array < shape.items.size
+
+  from = starts(block, shape)[array]
+  to = from + sizes(block, shape)[array]
+  if to <= block.size { block[from..to] } else { [] }
+}
+
+// Some bytes, cut short or followed by zeros.
+internal spec fn resized(bytes: [u8], size: Int) -> [u8] {
+  require size >= 0
+
+  if size <= bytes.size { bytes[..size] } else { bytes + repeated_byte(0, size - bytes.size) }
+}
+
+// Whether `after` is a sound record that's the same as `before`, in its fields and in all of its
+// arrays but one. That one now has `count` items, whose bytes are `items`.
+internal spec fn is_changed_to(
+  before: [u8],
+  after: [u8],
+  shape: Shape,
+  array: Size,
+  count: Int,
+  items: [u8],
+) -> Bool {
+  array < shape.items.size
+    and is_sound(after, shape)
+    and same_fields(before, after, shape)
+    and counts(after, shape) == counts(before, shape).with_item_at(array, count)
+    and contents(after, shape, array) == items
+    and every other in 0..shape.items.size {
+      other == array or contents(after, shape, other) == contents(before, shape, other)
+    }
+}
+
+// Whether that array keeps as many of its items as `count` allows, and any new ones are zeros.
+internal spec fn is_resized(
+  before: [u8],
+  after: [u8],
+  shape: Shape,
+  array: Size,
+  count: Int,
+) -> Bool {
+  array < shape.items.size
+    and count >= 0
+    and is_changed_to(
+      before,
+      after,
+      shape,
+      array,
+      count,
+      resized(contents(before, shape, array), count * shape.items[array].size),
+    )
+}
+
+internal spec fn same_fields(a: [u8], b: [u8], shape: Shape) -> Bool {
+  shape.fields_size <= min(a.size, b.size) and every at in 0..shape.fields_size { a[at] == b[at] }
+}
+
+// Whether two blocks differ at most in the bytes from `from` up to `to`.
+internal spec fn same_outside(a: [u8], b: [u8], from: Int, to: Int) -> Bool {
+  a.size == b.size and every at in 0..a.size { from <= at < to or a[at] == b[at] }
+}
+
 // The size that an open record would have with no room to spare, if `array` had new_count items.
 internal spec fn size_with_count(block: [u8], shape: Shape, array: Size, new_count: Int) -> Int {
   if array >= shape.items.size { return 0 }
-  before = tight_end(block, shape, shape.header_size(), 0, array)
+  before = tight_end(block, shape, shape.header_end(), 0, array)
   tight_end(
     block,
     shape,
@@ -178,5 +286,45 @@ internal proof fn zeros_are_blank(block: [u8], shape: Shape) {
 
   prove every array in 0..shape.items.size {
     stated_count(block, shape, array) == 0 and stated_start(block, shape, array) == 0
+  }
+}
+
+internal proof fn same_header(a: [u8], b: [u8], shape: Shape) {
+  require shape.header_end() <= min(a.size, b.size)
+  require every at in 0..shape.header_end() { a[at] == b[at] }
+  claim same_counts(a, b, shape) and starts(a, shape) == starts(b, shape)
+
+  prove every array in 0..shape.items.size {
+    stated_count(a, shape, array) == stated_count(b, shape, array)
+      and stated_start(a, shape, array) == stated_start(b, shape, array)
+  }
+}
+
+internal proof fn size_with_count_is_packed(
+  block: [u8],
+  shape: Shape,
+  array: Size,
+  new_count: Int,
+) {
+  require array < shape.items.size, new_count >= 0
+
+  spec wanted = sizes(block, shape).with_item_at(array, new_count * shape.items[array].size)
+  claim size_with_count(block, shape, array, new_count)
+    == packed_end(shape, wanted, shape.header_end(), 0, shape.items.size)
+
+  prove every stop in 0..array + 1 {
+    tight_end(block, shape, shape.header_end(), 0, stop)
+      == packed_end(shape, wanted, shape.header_end(), 0, stop)
+  }
+
+  spec end = packed_end(shape, wanted, shape.header_end(), 0, array + 1)
+  prove end == exact_end(
+    shape.items[array],
+    tight_end(block, shape, shape.header_end(), 0, array),
+    new_count,
+  )
+  prove every stop in array + 1..shape.items.size + 1 {
+    tight_end(block, shape, end, array + 1, stop)
+      == packed_end(shape, wanted, shape.header_end(), 0, stop)
   }
 }

@@ -176,7 +176,10 @@ pub spec fn exact_end(item: Item, offset: Int, count: Int) -> Int {
 }
 
 pub spec fn rounded_up(offset: Int, align: Int) -> Int {
+  opaque
+
   claim result >= offset
+  claim if offset >= 0 and align > 0 { is_multiple(result, align) and result < offset + align }
 
   if align <= 0 or offset % align == 0 { offset } else { offset - offset % align + align }
 }
@@ -193,4 +196,42 @@ internal proof fn smaller_power_divides(small: u32, large: u32) {
   claim large % small == 0
 
   prove large & (small - 1) == 0 by bits
+}
+
+// Two multiples of an alignment are never closer than it.
+internal proof fn multiples_are_apart(low: Int, high: Int, align: Int) {
+  require is_multiple(low, align), is_multiple(high, align), low < high + align
+  claim low <= high
+}
+
+internal proof fn multiples_add(a: Int, b: Int, align: Int) {
+  require is_multiple(a, align), is_multiple(b, align)
+  claim is_multiple(a + b, align)
+
+  division_is_unique(a + b, align, a / align + b / align, 0)
+}
+
+internal proof fn multiples_scale(number: Int, times: Int, align: Int) {
+  require is_multiple(number, align), times >= 0
+  claim is_multiple(number * times, align)
+
+  division_is_unique(number * times, align, number / align * times, 0)
+}
+
+internal proof fn multiple_of_multiple(number: Int, large: Int, small: Int) {
+  require is_multiple(number, large), is_multiple(large, small)
+  claim is_multiple(number, small)
+
+  multiples_scale(large, number / large, small)
+}
+
+// Starting later by a multiple of the alignment adds no padding.
+internal proof fn slack_adds_no_padding(offset: Int, tight: Int, slack: Int, align: Int) {
+  require 0 <= offset <= tight + slack, tight >= 0, is_multiple(slack, align)
+  claim rounded_up(offset, align) <= rounded_up(tight, align) + slack
+
+  prove align > 0
+
+  multiples_add(rounded_up(tight, align), slack, align)
+  multiples_are_apart(rounded_up(offset, align), rounded_up(tight, align) + slack, align)
 }
