@@ -98,12 +98,18 @@ pub inline fn resize(edit block: [u8], shape: Shape, array: Size, new_count: Int
     fails TooLarge | NeedsBlock {
   require array < shape.items.size, new_count >= 0, is_intact(block, shape)
   spec needed = size_with_count(old block, shape, array, new_count)
-  claim if fails { block == old block }
+  claim fails == (needed > block.size)
+  claim if succeeds {
+    is_resized(old block, block, shape, array, new_count)
+  } else {
+    block == old block
+  }
+
   claim if fails TooLarge(_) { needed > max_size }
-  claim if fails NeedsBlock(asked) { asked.size == needed and needed > block.size }
+  claim if fails NeedsBlock(asked) { asked.size == needed <= max_size }
   claim never allocates
+  claim never panics
   claim terminates
-  tested claim is_intact(block, shape)
 
   if not try_resize(edit block, shape, array, new_count) {
     fail NeedsBlock { size: needed_size(block, shape, array, new_count) }
@@ -114,26 +120,48 @@ pub inline fn resize(edit block: [u8], shape: Shape, array: Size, new_count: Int
 // room.
 internal inline fn try_resize(edit block: [u8], shape: Shape, array: Size, new_count: Int) -> Bool {
   require array < shape.items.size, new_count >= 0
+  proved require is_sound(block, shape)
   spec needed = size_with_count(old block, shape, array, new_count)
   claim if fails { needed > max_size and block == old block }
   claim if succeeds and not result { needed > block.size and block == old block }
+  claim if succeeds and result {
+    needed <= block.size and is_resized(old block, block, shape, array, new_count)
+  }
+
+  claim never panics
 
   size = shape.items[array].size_of(new_count)
+  prove size == new_count * shape.items[array].size and new_count <= max_size
   old_size = headers.size(block, shape, array)
   if size <= old_size {
     headers.shrink(edit block, shape, array, u32(new_count))
+    proof headers.resized_record_fits(old block, block, shape, array, new_count)
     return true
   }
 
   if slides.start_without_moving(block, shape, array, size) is some(start) {
-    headers.set_start(edit block, shape, array, start)
+    slides.take_gap(edit block, shape, array, start, proof_only(size))
   } else if not slides.make_room(edit block, shape, array, u32(new_count)) {
     return false
   }
 
+  prove headers.has_room(old block, block, shape, array, size)
+  spec roomy = block
   start = Int(headers.start(block, shape, array))
+  prove shape.header_end() <= start and start + size <= block.size
   block[start + old_size..start + size].fill(0)
+  proof headers.same_header(roomy, block, shape)
   headers.set_count(edit block, shape, array, u32(new_count))
+  proof headers.room_was_filled(
+    old block,
+    roomy,
+    block,
+    shape,
+    array,
+    new_count,
+    repeated_byte(0, size - old_size),
+  )
+  proof headers.resized_record_fits(old block, block, shape, array, new_count)
   true
 }
 

@@ -1,5 +1,5 @@
 // Reads and writes the counts and starts in a record's header. Only an open record has starts.
-import ./arrangements { is_arranged, packed_end }
+import ./arrangements { is_arranged, is_placed, packed_end }
 import ./shapes { Shape, TooLarge, exact_end, max_size, rounded_up, word_size }
 
 internal inline fn count(block: [u8], shape: Shape, array: Size) -> u32 {
@@ -43,8 +43,23 @@ internal inline fn set_start(edit block: [u8], shape: Shape, array: Size, offset
 
 // Lowers an array's count. An array that becomes empty gives up its place.
 internal inline fn shrink(edit block: [u8], shape: Shape, array: Size, items: u32) {
+  proved require is_sound(block, shape),
+    array < shape.items.size,
+    items * shape.items[array].size <= sizes(block, shape)[array]
+  claim block.size == old block.size and is_resized(old block, block, shape, array, items)
+  claim starts(block, shape)
+    == if items == 0 {
+      starts(old block, shape).with_item_at(array, 0)
+    } else {
+      starts(old block, shape)
+    }
+
+  claim never panics
+
   set_count(edit block, shape, array, items)
   if items == 0 { set_start(edit block, shape, array, 0) }
+  prove (items == 0) == (sizes(block, shape)[array] == 0)
+  prove is_sound(block, shape)
 }
 
 // The number of bytes in an array.
@@ -188,8 +203,7 @@ internal spec fn same_counts(a: [u8], b: [u8], shape: Shape) -> Bool {
 
 // The bytes of an open record's array.
 internal spec fn contents(block: [u8], shape: Shape, array: Int) -> [u8] {
-  require 0 <= array < shape.items.size
-
+  if not 0 <= array < shape.items.size { return [] }
   from = starts(block, shape)[array]
   to = from + sizes(block, shape)[array]
   if to <= block.size { block[from..to] } else { [] }
@@ -242,6 +256,29 @@ internal spec fn is_resized(
     )
 }
 
+// Whether two blocks of one size hold the same record, wherever its arrays are.
+internal spec fn same_record(a: [u8], b: [u8], shape: Shape) -> Bool {
+  a.size == b.size
+    and same_fields(a, b, shape)
+    and same_counts(a, b, shape)
+    and every array in 0..shape.items.size {
+      contents(a, shape, array) == contents(b, shape, array)
+    }
+}
+
+// Whether `after` holds the same record as `before`, arranged so that `array` can have `size`
+// bytes.
+internal spec fn has_room(before: [u8], after: [u8], shape: Shape, array: Size, size: Int) -> Bool {
+  array < shape.items.size
+    and same_record(before, after, shape)
+    and is_arranged(
+      shape,
+      starts(after, shape),
+      sizes(after, shape).with_item_at(array, size),
+      after.size,
+    )
+}
+
 internal spec fn same_fields(a: [u8], b: [u8], shape: Shape) -> Bool {
   shape.fields_size <= min(a.size, b.size) and every at in 0..shape.fields_size { a[at] == b[at] }
 }
@@ -291,7 +328,7 @@ internal proof fn zeros_are_blank(block: [u8], shape: Shape) {
 
 internal proof fn same_header(a: [u8], b: [u8], shape: Shape) {
   require shape.header_end() <= min(a.size, b.size)
-  require every at in 0..shape.header_end() { a[at] == b[at] }
+  require every at in shape.fields_size..shape.header_end() { a[at] == b[at] }
   claim same_counts(a, b, shape) and starts(a, shape) == starts(b, shape)
 
   prove every array in 0..shape.items.size {
@@ -327,4 +364,133 @@ internal proof fn size_with_count_is_packed(
     tight_end(block, shape, end, array + 1, stop)
       == packed_end(shape, wanted, shape.header_end(), 0, stop)
   }
+}
+
+// An array needs less padding than it has bytes.
+internal proof fn padding_is_small(block: [u8], shape: Shape, array: Size) {
+  require array < shape.items.size
+  claim shape.items[array].align <= shape.items[array].size
+  claim sizes(block, shape)[array] == 0 or shape.items[array].size <= sizes(block, shape)[array]
+}
+
+internal proof fn tight_is_packed(block: [u8], shape: Shape, offset: Int, first: Int, stop: Int) {
+  claim tight_end(block, shape, offset, first, stop)
+    == packed_end(shape, sizes(block, shape), offset, first, stop)
+}
+
+// Writing to one array's bytes changes nothing else.
+internal proof fn items_were_written(before: [u8], after: [u8], shape: Shape, array: Size) {
+  require is_sound(before, shape), array < shape.items.size
+
+  spec from = starts(before, shape)[array]
+  spec to = from + sizes(before, shape)[array]
+
+  require same_outside(before, after, from, to)
+
+  claim is_changed_to(
+    before,
+    after,
+    shape,
+    array,
+    stated_count(before, shape, array),
+    after[from..to],
+  )
+  claim starts(after, shape) == starts(before, shape)
+
+  same_header(before, after, shape)
+}
+
+// A record that's sound is no smaller than the size that its counts need.
+internal proof fn resized_record_fits(
+  before: [u8],
+  after: [u8],
+  shape: Shape,
+  array: Size,
+  new_count: Int,
+) {
+  require array < shape.items.size, new_count >= 0, is_sound(after, shape)
+  require counts(after, shape) == counts(before, shape).with_item_at(array, new_count)
+  claim size_with_count(before, shape, array, new_count) <= after.size
+
+  wanted = sizes(before, shape).with_item_at(array, new_count * shape.items[array].size)
+  prove every other in 0..wanted.size { wanted[other] == sizes(after, shape)[other] } by {
+    prove counts(after, shape)[other]
+      == if other == array { new_count } else { counts(before, shape)[other] }
+  }
+
+  size_with_count_is_packed(before, shape, array, new_count)
+  arrangements.packed_is_least(
+    shape,
+    starts(after, shape),
+    sizes(after, shape),
+    after.size,
+    wanted,
+    shape.header_end(),
+    0,
+    wanted.size,
+    after.size,
+  )
+}
+
+// Once an array has room, it grows by having bytes written after it and its count set.
+internal proof fn room_was_filled(
+  before: [u8],
+  roomy: [u8],
+  after: [u8],
+  shape: Shape,
+  array: Size,
+  new_count: Int,
+  added: [u8],
+) {
+  require array < shape.items.size, added.size > 0
+
+  spec size = sizes(before, shape)[array] + added.size
+  spec end = starts(roomy, shape)[array] + sizes(before, shape)[array]
+
+  require has_room(before, roomy, shape, array, size), after.size == roomy.size
+  require counts(after, shape) == counts(roomy, shape).with_item_at(array, new_count)
+  require sizes(after, shape) == sizes(roomy, shape).with_item_at(array, size)
+  require starts(after, shape) == starts(roomy, shape)
+  require every at in 0..after.size {
+    shape.fields_size <= at < shape.header_end()
+      or after[at] == if end <= at < end + added.size { added[at - end] } else { roomy[at] }
+  }
+
+  claim is_changed_to(
+    before,
+    after,
+    shape,
+    array,
+    new_count,
+    contents(before, shape, array) + added,
+  )
+
+  prove is_sound(after, shape)
+  prove is_placed(shape, array, starts(after, shape)[array], sizes(after, shape)[array], after.size)
+  prove contents(after, shape, array) == contents(roomy, shape, array) + added
+  prove every other in 0..shape.items.size {
+    other == array or contents(after, shape, other) == contents(roomy, shape, other)
+  } by {
+    prove is_placed(
+      shape,
+      other,
+      starts(after, shape)[other],
+      sizes(after, shape)[other],
+      after.size,
+    )
+    prove other == array or sizes(after, shape)[other] == sizes(roomy, shape)[other]
+  }
+}
+
+// A caller may write anything in the fields and the arrays. The functions that lend them can't have
+// steps, so this applies by itself.
+internal proof fn only_the_header_matters(before: [u8], after: [u8], shape: Shape) {
+  about is_sound(before, shape), is_sound(after, shape)
+
+  require is_sound(before, shape), before.size == after.size
+  require every at in shape.fields_size..shape.header_end() { before[at] == after[at] }
+
+  claim is_sound(after, shape)
+
+  same_header(before, after, shape)
 }

@@ -31,14 +31,18 @@ pub trait Layout: Plain {
 
 // An open record that owns its block, and replaces it only when the arrays no longer fit.
 pub type Record<L: Layout> { block: List<u8> }
+  claim headers.is_sound(@block, L.shape)
 
 // Makes a record whose arrays are empty and whose fields are zero. Its block has `room` bytes after
 // the header.
 pub fn Record.new(room: Size = 64) -> Record<L> {
   require L.shape.header_size() + room <= max_size
+  claim headers.is_blank(result.block, L.shape) and result.block.size == L.shape.header_end() + room
 
   // A header of zeros is what `blocks.init` would write.
-  Record { block: List.filled(L.shape.header_size() + room, u8(0)) }
+  block = List.filled(L.shape.header_size() + room, u8(0))
+  proof headers.zeros_are_blank(block, L.shape)
+  Record { block }
 }
 
 pub fn Record.block_size(self) -> Size { @block.size }
@@ -69,9 +73,9 @@ pub inline fn Record.item(self, array: L, at: Int) -> edit [u8] {
 // every method that can fail, it changes nothing if it does.
 pub fn Record.resize(edit self, array: L, new_count: Int) fails TooLarge {
   require new_count >= 0
-  claim if fails { @block == old @block }
-  claim if @block.size != old @block.size {
-    headers.size_with_count(old @block, L.shape, array.index(), new_count) > old @block.size
+  claim @took_room_for(old self, array, new_count, fails)
+  claim if succeeds {
+    headers.is_resized(old @block, @block, L.shape, array.index(), new_count)
   }
 
   if not blocks.try_resize(edit @block, L.shape, array.index(), new_count) {
@@ -80,6 +84,14 @@ pub fn Record.resize(edit self, array: L, new_count: Int) fails TooLarge {
 }
 
 fn Record.resize_in_larger_block(edit self, array: Size, new_count: Int) fails TooLarge {
+  claim fails == (headers.size_with_count(old @block, L.shape, array, new_count) > max_size)
+  claim if fails {
+    @block == old @block
+  } else {
+    headers.is_resized(old @block, @block, L.shape, array, new_count)
+      and @block.size >= headers.size_with_count(old @block, L.shape, array, new_count)
+  }
+
   needed = blocks.needed_size(@block, L.shape, array, new_count)
   var larger = List.filled(larger_block_size(@block.size, needed), u8(0))
   blocks.resize_into(@block, edit larger, L.shape, array, new_count) catch blocks.NeedsBlock(_) {
@@ -97,6 +109,11 @@ fn larger_block_size(present: Size, needed: Size) -> Size {
 // Adds an item, given as its bytes, to the end of an array.
 pub inline fn Record.push(edit self, array: L, item: [u8]) fails TooLarge {
   require item.size == item_size(array)
+  spec new_count = (old self).count_of(array) + 1
+  claim @took_room_for(old self, array, new_count, fails)
+  claim if succeeds {
+    @is_changed_from(old self, array, new_count, (old self).bytes_of(array) + item)
+  }
 
   @extend(array, item)
 }
@@ -104,51 +121,123 @@ pub inline fn Record.push(edit self, array: L, item: [u8]) fails TooLarge {
 // Adds any whole number of items, given as their bytes, to the end of an array.
 pub inline fn Record.extend(edit self, array: L, items: [u8]) fails TooLarge {
   require items.size % item_size(array) == 0
+  spec total = (old self).count_of(array) + items.size / item_size(array)
+  claim @took_room_for(old self, array, total, fails)
+  claim if succeeds {
+    @is_changed_from(old self, array, total, (old self).bytes_of(array) + items)
+  }
 
-  if items.is_empty() { return }
+  if items.is_empty() {
+    proof headers.resized_record_fits(@block, @block, L.shape, array.index(), total)
+    return
+  }
 
   count = @count(array)
   new_count = count + items.size / item_size(array)
   old_size = count * item_size(array)
+  prove old_size == headers.sizes(@block, L.shape)[array.index()]
+  prove new_count * item_size(array) == old_size + items.size
   if slides.start_without_moving(@block, L.shape, array.index(), old_size + items.size)
       is some(start) {
-    headers.set_start(edit @block, L.shape, array.index(), start)
+    slides.take_gap(edit @block, L.shape, array.index(), start, proof_only(old_size + items.size))
+    spec roomy = @block
     headers.set_count(edit @block, L.shape, array.index(), u32(new_count))
+    spec counted = @block
     @block[start + old_size..][..items.size].copy_from(items)
+    proof {
+      headers.same_header(counted, @block, L.shape)
+      headers.room_was_filled(old @block, roomy, @block, L.shape, array.index(), new_count, items)
+      headers.resized_record_fits(old @block, @block, L.shape, array.index(), new_count)
+    }
   } else {
     @resize(array, new_count)
+    spec resized = @block
     @items(array)[old_size..].copy_from(items)
+    proof headers.items_were_written(resized, @block, L.shape, array.index())
+    prove @bytes_of(array) == (old self).bytes_of(array) + items
   }
 }
 
 // Adds any whole number of items at a position, and shifts the later ones up.
 pub fn Record.insert(edit self, array: L, at: Int, items: [u8]) fails TooLarge {
   require 0 <= at <= @count(array), items.size % item_size(array) == 0
+  spec total = (old self).count_of(array) + items.size / item_size(array)
+  spec before = (old self).bytes_of(array)
+  spec cut = at * item_size(array)
+  claim @took_room_for(old self, array, total, fails)
+  claim if succeeds {
+    cut <= before.size
+      and @is_changed_from(old self, array, total, before[..cut] + items + before[cut..])
+  }
 
+  prove before.size == (old self).count_of(array) * item_size(array)
+  prove total * item_size(array) == before.size + items.size
+  proof mul_monotonic(at, (old self).count_of(array), item_size(array))
   @resize(array, @count(array) + items.size / item_size(array))
-  edit rest = @items(array)[at * item_size(array)..]
-  rest.copy_items(0, items.size, rest.size - items.size)
-  rest[..items.size].copy_from(items)
+  spec resized = @block
+  open_up(edit @items(array), at * item_size(array), items)
+  proof headers.items_were_written(resized, @block, L.shape, array.index())
+  prove @bytes_of(array) == before[..cut] + items + before[cut..]
+}
+
+// Writes `added` at an offset, and shifts what was there up, over the last bytes.
+inline fn open_up(edit bytes: [u8], at: Size, added: [u8]) {
+  require at + added.size <= bytes.size
+  claim bytes == (old bytes)[..at] + added + (old bytes)[at..bytes.size - added.size]
+
+  edit rest = bytes[at..]
+  rest.copy_items(0, added.size, rest.size - added.size)
+  rest[..added.size].copy_from(added)
 }
 
 // Removes the item at a position, and shifts the later ones down.
 pub fn Record.remove(edit self, array: L, at: Int) {
   require 0 <= at < @count(array)
+  spec before = (old self).bytes_of(array)
+  spec cut = at * item_size(array)
+  claim @block.size == old @block.size
+  claim cut + item_size(array) <= before.size
+    and @is_changed_from(
+      old self,
+      array,
+      (old self).count_of(array) - 1,
+      before[..cut] + before[cut + item_size(array)..],
+    )
 
+  prove before.size == (old self).count_of(array) * item_size(array)
+  proof mul_monotonic(at + 1, (old self).count_of(array), item_size(array))
   edit rest = @items(array)[at * item_size(array)..]
   rest.copy_items(item_size(array), 0, rest.size - item_size(array))
+  proof headers.items_were_written(old @block, @block, L.shape, array.index())
+  prove @bytes_of(array)[..before.size - item_size(array)]
+    == before[..cut] + before[cut + item_size(array)..]
   @truncate(array, @count(array) - 1)
 }
 
 // Keeps at most the first max_count items of an array. Nothing moves.
 pub inline fn Record.truncate(edit self, array: L, max_count: Size) {
+  claim @block.size == old @block.size
+  claim headers.is_resized(
+    old @block,
+    @block,
+    L.shape,
+    array.index(),
+    min(max_count, (old self).count_of(array)),
+  )
+
   if max_count < @count(array) {
+    proof mul_monotonic(max_count, @count_of(array), item_size(array))
     headers.shrink(edit @block, L.shape, array.index(), u32(max_count))
   }
 }
 
 // Empties the arrays and zeroes the fields. It keeps the block, for building the next record.
-pub fn Record.clear(edit self) { @block[..L.shape.header_size()].fill(0) }
+pub fn Record.clear(edit self) {
+  claim headers.is_blank(@block, L.shape) and @block.size == old @block.size
+
+  @block[..L.shape.header_size()].fill(0)
+  proof headers.zeros_are_blank(@block, L.shape)
+}
 
 // Adds a squeezed copy of the record to the end of `bytes`, after any padding that its alignment
 // needs. Returns where it starts.
@@ -220,4 +309,40 @@ inline fn item_size<L: Layout>(array: L) -> Size {
   claim result > 0
 
   L.shape.items[array.index()].size
+}
+
+// The claims on a Record are written in these terms.
+
+internal spec fn Record.count_of(self, array: L) -> Int {
+  headers.stated_count(@block, L.shape, array.index())
+}
+
+internal spec fn Record.bytes_of(self, array: L) -> [u8] {
+  headers.contents(@block, L.shape, array.index())
+}
+
+// Whether an array now has this count and these bytes, and the fields and other arrays are as they
+// were.
+internal spec fn Record.is_changed_from(
+  self,
+  before: Record<L>,
+  array: L,
+  count: Int,
+  items: [u8],
+) -> Bool {
+  headers.is_changed_to(before.block, @block, L.shape, array.index(), count, items)
+}
+
+// Whether giving an array this count was refused just when the record would be too large, and then
+// changed nothing, and whether the block was replaced just when the arrays couldn't fit in it.
+internal spec fn Record.took_room_for(
+  self,
+  before: Record<L>,
+  array: L,
+  count: Int,
+  was_refused: Bool,
+) -> Bool {
+  needed = headers.size_with_count(before.block, L.shape, array.index(), count)
+  if needed > max_size { return was_refused and @block == before.block }
+  not was_refused and (@block.size != before.block.size) == (needed > before.block.size)
 }
