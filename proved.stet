@@ -1,10 +1,103 @@
 // Rules about several calls, or about functions that lend a place and so can't have claims. Each is
 // a function that makes the real calls. This file has no "pub module" line, so users can't import
 // it.
+import ./arrangements
+import ./blocks
 import ./finished { Malformed }
 import ./headers
 import ./shapes { Shape }
-import ./trailing { Finished, Layout }
+import ./trailing { Finished, Layout, Record, TooLarge }
+
+// The arrays that a caller is lent are aligned, inside the block, and apart from the header and
+// each other. They, the counts and the fields are the ones that the other claims speak of.
+pub proof fn lookups_in_a_block(block: [u8], shape: Shape, array: Size, earlier: Size) {
+  require array < shape.items.size, blocks.is_intact(block, shape)
+
+  spec item = shape.items[array]
+  spec offset = blocks.offset(block, shape, array)
+  spec size = blocks.count(block, shape, array) * item.size
+  claim offset % item.align == 0
+  claim if size == 0 {
+    offset == 0
+  } else {
+    shape.fields_size + 8 * shape.items.size <= offset <= block.size - size
+  }
+
+  claim if earlier < array and size > 0 {
+    blocks.offset(block, shape, earlier)
+        + blocks.count(block, shape, earlier) * shape.items[earlier].size
+      <= offset
+  }
+
+  claim blocks.items(block, shape, array) == block[offset..offset + size]
+  claim blocks.items(block, shape, array) == headers.contents(block, shape, array)
+  claim blocks.count(block, shape, array) == headers.counts(block, shape)[array]
+  claim blocks.fields(block, shape) == block[..shape.fields_size]
+
+  prove offset == headers.starts(block, shape)[array] and size == headers.sizes(block, shape)[array]
+  prove arrangements.is_placed(shape, array, offset, size, block.size)
+}
+
+// The same goes for a Record.
+pub proof fn lookups_in_a_record<L: Layout>(record: Record<L>, array: L, at: Size) {
+  require array.index() < L.shape.items.size
+
+  spec item = L.shape.items[array.index()]
+  claim record.offset(array) % item.align == 0
+  claim record.count(array) == record.count_of(array)
+  claim record.items(array) == record.bytes_of(array)
+  claim if at < record.count(array) {
+    (at + 1) * item.size <= record.bytes_of(array).size
+      and record.item(array, at) == record.bytes_of(array)[at * item.size..(at + 1) * item.size]
+  }
+
+  if at < record.count_of(array) { mul_monotonic(at + 1, record.count_of(array), item.size) }
+}
+
+// Whatever a caller writes in an array, the record stays intact, and nothing else changes.
+pub fn overwrite(edit block: [u8], shape: Shape, array: Size, items: [u8]) {
+  require array < shape.items.size, blocks.is_intact(block, shape)
+  claim headers.is_changed_to(
+    old block,
+    block,
+    shape,
+    array,
+    headers.counts(old block, shape)[array],
+    items,
+  )
+
+  blocks.items(edit block, shape, array).copy_from(items)
+  proof headers.items_were_written(old block, block, shape, array)
+}
+
+pub type Change =
+  | resize(Size)
+  | push(List<u8>)
+  | extend(List<u8>)
+  | insert(Size, List<u8>)
+  | remove(Size)
+  | truncate(Size)
+  | clear
+
+// No change to a Record panics, unless it has items of the wrong size or a position that's out of
+// range.
+pub fn change_anything<L: Layout>(edit record: Record<L>, array: L, change: Change) fails TooLarge {
+  require array.index() < L.shape.items.size
+  claim never panics
+
+  (size, count) = (L.shape.items[array.index()].size, record.count(array))
+  match change {
+    :resize(new_count) => record.resize(array, new_count)
+    :push(item) => if item.size == size { record.push(array, item) }
+    :extend(items) => if items.size % size == 0 { record.extend(array, items) }
+    :insert(at, items) => if at <= count and items.size % size == 0 {
+      record.insert(array, at, items)
+    }
+    :remove(at) => if at < count { record.remove(array, at) }
+    :truncate(max_count) => record.truncate(array, max_count)
+    :clear => record.clear()
+  }
+}
 
 // Whatever the bytes are, a record is either refused, or every lookup in it is safe.
 pub fn look_up_anything(bytes: [u8], shape: Shape, start: Size, array: Size) fails Malformed {
