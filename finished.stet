@@ -5,9 +5,12 @@
 
 pub module
 
+part proofs/finished
+
+import ./arrangements
 import ./blocks { NeedsBlock, Shape }
 import ./headers
-import ./shapes { align_down, align_up, max_size }
+import ./shapes { align_down, align_up, max_size, rounded_up }
 
 // Why some bytes aren't a finished record.
 pub type Malformed = cut_short | too_large | misaligned
@@ -25,7 +28,10 @@ Malformed is Shown {
 // Returns how many bytes `squeeze` would write for an open record.
 pub inline fn squeezed_size(block: [u8], shape: Shape) -> Size {
   require blocks.is_intact(block, shape)
+  claim result == squeezed(block, shape).size <= block.size
+  claim never panics
 
+  proof squeezing_never_grows(block, shape)
   end_before(block, shape, shape.items.size)
 }
 
@@ -33,7 +39,15 @@ pub inline fn squeezed_size(block: [u8], shape: Shape) -> Size {
 // is zeroed, so equal records have equal bytes. A call that fails changes nothing.
 pub inline fn squeeze(block: [u8], edit target: [u8], shape: Shape) -> Size fails NeedsBlock {
   require blocks.is_intact(block, shape)
+  spec record = squeezed(block, shape)
+  claim fails == (record.size > old target.size)
+  claim if fails NeedsBlock(asked) { asked.size == record.size and target == old target }
+  claim if succeeds {
+    result == record.size and target == record + (old target)[result..]
+  }
+
   claim never allocates
+  claim never panics
 
   size = squeezed_size(block, shape)
   if size > target.size { fail NeedsBlock { size } }
@@ -41,9 +55,17 @@ pub inline fn squeeze(block: [u8], edit target: [u8], shape: Shape) -> Size fail
   var end = shape.finished_header_size()
   target[..end].copy_from(block[..end])
   for array, item in shape.items {
+    invariant end == stated_end(block, shape, array) <= size and target.size == old target.size
+    invariant target[..end] == squeezed_before(block, shape, array)
+    invariant every at in end..target.size { target[at] == (old target)[at] }
+
+    proof squeeze_one_more(block, shape, array)
+    prove stated_end(block, shape, array + 1) <= size
     bytes = blocks.items(block, shape, array)
+    prove bytes == headers.contents(block, shape, array)
     if bytes.is_empty() { continue }
     start = align_up(end, item.align)
+    prove start + bytes.size == stated_end(block, shape, array + 1)
     target[end..start].fill(0)
     end = start + bytes.size
     target[start..end].copy_from(bytes)
@@ -152,5 +174,21 @@ internal spec fn stated_size(record: [u8], shape: Shape) -> Int {
 
 // Where its counts say that its first few arrays end.
 internal spec fn stated_end(record: [u8], shape: Shape, arrays: Int) -> Int {
-  headers.tight_end(record, shape, shape.finished_header_size(), 0, arrays)
+  headers.tight_end(record, shape, shape.counts_end(), 0, arrays)
+}
+
+// The bytes of the finished record that's made from an open one.
+internal spec fn squeezed(block: [u8], shape: Shape) -> [u8] {
+  squeezed_before(block, shape, shape.items.size)
+}
+
+// The header and the first few arrays, each after as few zeros as will align it.
+internal spec fn squeezed_before(block: [u8], shape: Shape, arrays: Int) -> [u8] {
+  if not 0 < arrays <= shape.items.size { return block[..min(shape.counts_end(), block.size)] }
+  before = squeezed_before(block, shape, arrays - 1)
+  bytes = headers.contents(block, shape, arrays - 1)
+  if bytes.size == 0 { return before }
+  before
+    + repeated_byte(0, rounded_up(before.size, shape.items[arrays - 1].align) - before.size)
+    + bytes
 }

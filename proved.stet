@@ -2,7 +2,7 @@
 // a function that makes the real calls. This file has no "pub module" line, so users can't import
 // it.
 import ./arrangements
-import ./blocks
+import ./blocks { NeedsBlock }
 import ./finished { Malformed }
 import ./headers
 import ./shapes { Shape }
@@ -97,6 +97,73 @@ pub fn change_anything<L: Layout>(edit record: Record<L>, array: L, change: Chan
     :truncate(max_count) => record.truncate(array, max_count)
     :clear => record.clear()
   }
+}
+
+// A squeezed record is accepted, and reads back as it was written, whatever is stored around it.
+pub fn squeeze_then_read(
+  block: [u8],
+  edit bytes: [u8],
+  shape: Shape,
+  start: Size,
+  array: Size,
+) -> Bool fails NeedsBlock | Malformed {
+  require array < shape.items.size,
+    blocks.is_intact(block, shape),
+    start <= bytes.size,
+    start % shape.align == 0
+  claim fails NeedsBlock(_) or (succeeds and result)
+
+  size = finished.squeeze(block, edit bytes[start..], shape)
+  proof finished.squeezed_reads_back(block, bytes[start..], shape, array)
+  record = finished.record_at(bytes, shape, start)
+  prove record == finished.squeezed(block, shape)
+  record.size == size and reads_as(record, block, shape, array)
+}
+
+fn reads_as(record: [u8], block: [u8], shape: Shape, array: Size) -> Bool {
+  proved require array < shape.items.size,
+    headers.is_sound(block, shape),
+    record == finished.squeezed(block, shape)
+  claim result
+
+  proof finished.squeezed_reads_back(block, record, shape, array)
+
+  // allow(slow-guard): this function is never run.
+  items = finished.items(record, shape, array)
+  finished.fields(record, shape) == blocks.fields(block, shape)
+    and finished.count(record, shape, array) == blocks.count(block, shape, array)
+    and items == blocks.items(block, shape, array)
+}
+
+// The same goes for a Record's `finish`, and each array is aligned in the list of records.
+pub fn finish_then_read<L: Layout>(
+  record: Record<L>,
+  edit bytes: List<u8>,
+  later: [u8],
+  array: L,
+) -> Bool fails Malformed {
+  require array.index() < L.shape.items.size
+  claim succeeds and result
+
+  start = record.finish(edit bytes)
+  bytes.extend(later)
+  prove bytes[start..] == record.squeezed() + later
+  proof finished.squeezed_reads_back(record.raw_block(), bytes[start..], L.shape, array.index())
+  found = Finished<L>.at(bytes, start)
+  prove found.bytes == record.squeezed() and found.start == start
+  proof finished.squeezed_reads_back(record.raw_block(), found.bytes, L.shape, array.index())
+  offset = found.offset(array)
+  spec align = L.shape.items[array.index()].align
+  proof {
+    prove shapes.is_multiple(L.shape.align, align)
+    shapes.multiple_of_multiple(start, L.shape.align, align)
+    shapes.multiples_add(start, offset, align)
+  }
+
+  found.fields() == record.fields()
+    and found.count(array) == record.count(array)
+    and found.items(array) == record.items(array)
+    and (found.start + offset) % L.shape.items[array.index()].align == 0
 }
 
 // Whatever the bytes are, a record is either refused, or every lookup in it is safe.

@@ -235,3 +235,13 @@ internal proof fn slack_adds_no_padding(offset: Int, tight: Int, slack: Int, ali
   multiples_add(rounded_up(tight, align), slack, align)
   multiples_are_apart(rounded_up(offset, align), rounded_up(tight, align) + slack, align)
 }
+
+// Padding is the same whether it's measured from 0 or from an aligned start.
+internal proof fn padding_is_relative(start: Int, offset: Int, align: Int) {
+  require offset >= 0, is_multiple(start, align)
+  claim rounded_up(start + offset, align) == start + rounded_up(offset, align)
+
+  slack_adds_no_padding(start + offset, offset, start, align)
+  multiples_add(rounded_up(offset, align), start, align)
+  multiples_are_apart(rounded_up(offset, align) + start, rounded_up(start + offset, align), align)
+}

@@ -242,13 +242,31 @@ pub fn Record.clear(edit self) {
 // Adds a squeezed copy of the record to the end of `bytes`, after any padding that its alignment
 // needs. Returns where it starts.
 pub fn Record.finish(self, edit bytes: List<u8>) -> ignorable Size {
+  spec padded =
+    old bytes + repeated_byte(0, shapes.rounded_up(old bytes.size, L.shape.align) - old bytes.size)
+  claim result == padded.size and result % L.shape.align == 0
+  claim bytes == padded + @squeezed()
+
   start = shapes.align_up(bytes.size, L.shape.align)
   bytes.grow_to(start, 0)
+  prove bytes == padded
   bytes.extend(@block[..L.shape.finished_header_size()])
   for array, item in L.shape.items {
+    invariant bytes == padded + finished.squeezed_before(@block, L.shape, array)
+
+    proof finished.squeeze_one_more(@block, L.shape, array)
     items = blocks.items(@block, L.shape, array)
+    prove items == headers.contents(@block, L.shape, array)
     if items.is_empty() { continue }
+    proof {
+      prove shapes.is_multiple(L.shape.align, item.align)
+      shapes.multiple_of_multiple(start, L.shape.align, item.align)
+      shapes.padding_is_relative(start, bytes.size - start, item.align)
+    }
+
+    spec unpadded = bytes
     bytes.grow_to(shapes.align_up(bytes.size, item.align), 0)
+    prove bytes == unpadded + repeated_byte(0, bytes.size - unpadded.size)
     bytes.extend(items)
   }
 
@@ -264,6 +282,10 @@ pub type Finished<L: Layout> { pub readonly bytes: [u8], pub readonly start: Siz
 pub inline fn Finished.at(bytes: [u8], start: Size) -> Finished<L> fails Malformed {
   claim never panics
   claim succeeds == finished.holds_record(bytes, L.shape, start)
+  claim if succeeds {
+    result.start == start
+      and result.bytes == bytes[start..][..finished.stated_size(bytes[start..], L.shape)]
+  }
 
   Finished { bytes: finished.record_at(bytes, L.shape, start), start }
 }
@@ -320,6 +342,10 @@ internal spec fn Record.count_of(self, array: L) -> Int {
 internal spec fn Record.bytes_of(self, array: L) -> [u8] {
   headers.contents(@block, L.shape, array.index())
 }
+
+internal spec fn Record.raw_block(self) -> [u8] { @block }
+
+internal spec fn Record.squeezed(self) -> [u8] { finished.squeezed(@block, L.shape) }
 
 // Whether an array now has this count and these bytes, and the fields and other arrays are as they
 // were.

@@ -1,0 +1,86 @@
+// Lemmas about the bytes of a finished record.
+part of finished
+
+proof fn squeezed_sizes(block: [u8], shape: Shape, arrays: Size) {
+  require headers.is_sound(block, shape), arrays <= shape.items.size
+  decreases arrays
+  claim squeezed_before(block, shape, arrays).size == stated_end(block, shape, arrays)
+
+  if arrays == 0 { return }
+  squeezed_sizes(block, shape, arrays - 1)
+  prove headers.contents(block, shape, arrays - 1).size
+    == headers.array_size(block, shape, arrays - 1)
+}
+
+internal proof fn squeeze_one_more(block: [u8], shape: Shape, array: Size) {
+  require headers.is_sound(block, shape), array < shape.items.size
+
+  spec before = squeezed_before(block, shape, array)
+  spec bytes = headers.contents(block, shape, array)
+  spec padding = if bytes.size == 0 {
+    0
+  } else {
+    rounded_up(before.size, shape.items[array].align) - before.size
+  }
+
+  claim bytes.size == headers.sizes(block, shape)[array]
+  claim before.size == stated_end(block, shape, array)
+  claim before.size + padding + bytes.size == stated_end(block, shape, array + 1)
+  claim squeezed_before(block, shape, array + 1) == before + repeated_byte(0, padding) + bytes
+
+  squeezed_sizes(block, shape, array)
+  squeezed_sizes(block, shape, array + 1)
+}
+
+proof fn squeezing_never_grows(block: [u8], shape: Shape) {
+  require headers.is_sound(block, shape)
+  claim squeezed(block, shape).size == stated_size(block, shape) <= block.size
+
+  sizes = headers.sizes(block, shape)
+  squeezed_sizes(block, shape, sizes.size)
+  headers.tight_is_packed(block, shape, shape.counts_end(), 0, sizes.size)
+  arrangements.packed_is_least(
+    shape,
+    headers.starts(block, shape),
+    sizes,
+    block.size,
+    sizes,
+    shape.counts_end(),
+    0,
+    sizes.size,
+    block.size,
+  )
+}
+
+proof fn later_arrays_only_add(block: [u8], shape: Shape, fewer: Size, more: Size) {
+  require fewer <= more <= shape.items.size
+  decreases more
+  claim squeezed_before(block, shape, fewer).is_prefix_of(squeezed_before(block, shape, more))
+
+  if fewer < more { later_arrays_only_add(block, shape, fewer, more - 1) }
+}
+
+// Bytes that begin with a squeezed record have its size, fields and counts, and each array is where
+// those counts say.
+internal proof fn squeezed_reads_back(block: [u8], bytes: [u8], shape: Shape, array: Size) {
+  require headers.is_sound(block, shape),
+    array < shape.items.size,
+    squeezed(block, shape).is_prefix_of(bytes)
+
+  spec items = headers.contents(block, shape, array)
+  spec end = stated_end(bytes, shape, array + 1)
+  claim stated_size(bytes, shape) == squeezed(block, shape).size <= max_size
+  claim headers.same_fields(block, bytes, shape)
+  claim headers.stated_count(bytes, shape, array) == headers.stated_count(block, shape, array)
+  claim items.size == headers.array_size(bytes, shape, array)
+  claim items.size <= end <= bytes.size and bytes[end - items.size..end] == items
+
+  squeezing_never_grows(block, shape)
+  later_arrays_only_add(block, shape, 0, shape.items.size)
+  prove bytes[..shape.counts_end()] == block[..shape.counts_end()]
+  headers.counts_decide_sizes(block, bytes, shape, shape.counts_end())
+  prove end == stated_end(block, shape, array + 1)
+  squeeze_one_more(block, shape, array)
+  later_arrays_only_add(block, shape, array + 1, shape.items.size)
+  prove bytes[..end] == squeezed_before(block, shape, array + 1)
+}
