@@ -97,6 +97,16 @@ internal spec fn bytes_before(sizes: [Int], stop: Int) -> Int {
   if 0 < stop <= sizes.size { bytes_before(sizes, stop - 1) + max(sizes[stop - 1], 0) } else { 0 }
 }
 
+// The number of bytes in the arrays before `stop` that start somewhere else after a change.
+internal spec fn bytes_moved(before: [Int], after: [Int], sizes: [Int], stop: Int) -> Int {
+  claim result >= 0
+
+  if not 0 < stop <= min(sizes.size, min(before.size, after.size)) { return 0 }
+  last = stop - 1
+  bytes_moved(before, after, sizes, last)
+    + if before[last] == after[last] { 0 } else { max(sizes[last], 0) }
+}
+
 // Whether `size` bytes at `start` are aligned for an array, and lie between its neighbors.
 internal spec fn is_gap(
   shape: Shape,
@@ -229,4 +239,34 @@ internal proof fn arrays_fit_block(
     last,
     if sizes[last] == 0 { end } else { starts[last] },
   )
+}
+
+// Compares the bytes that a change moved with those in the run from `first` up to `wall`.
+internal proof fn moved_and_run(
+  before: [Int],
+  after: [Int],
+  sizes: [Int],
+  first: Int,
+  wall: Int,
+  stop: Int,
+) {
+  require before.size == sizes.size,
+    after.size == sizes.size,
+    0 <= first <= wall <= sizes.size,
+    0 <= stop <= sizes.size
+  decreases stop
+
+  spec moved = bytes_moved(before, after, sizes, stop)
+  spec run = bytes_before(sizes, min(stop, wall)) - bytes_before(sizes, min(stop, first))
+  claim if every array in first..wall { sizes[array] == 0 or before[array] != after[array] } {
+    moved >= run
+  }
+
+  claim if every array in 0..sizes.size {
+    first <= array < wall or sizes[array] == 0 or before[array] == after[array]
+  } {
+    moved <= run
+  }
+
+  if stop > 0 { moved_and_run(before, after, sizes, first, wall, stop - 1) }
 }

@@ -105,6 +105,10 @@ pub inline fn resize(edit block: [u8], shape: Shape, array: Size, new_count: Int
     block == old block
   }
 
+  claim if succeeds {
+    headers.moved_least(old block, block, shape, array, new_count)
+  }
+
   claim if fails TooLarge(_) { needed > max_size }
   claim if fails NeedsBlock(asked) { asked.size == needed <= max_size }
   claim never allocates
@@ -125,7 +129,9 @@ internal inline fn try_resize(edit block: [u8], shape: Shape, array: Size, new_c
   claim if fails { needed > max_size and block == old block }
   claim if succeeds and not result { needed > block.size and block == old block }
   claim if succeeds and result {
-    needed <= block.size and is_resized(old block, block, shape, array, new_count)
+    needed <= block.size
+      and is_resized(old block, block, shape, array, new_count)
+      and headers.moved_least(old block, block, shape, array, new_count)
   }
 
   claim never panics

@@ -1,5 +1,5 @@
 // Reads and writes the counts and starts in a record's header. Only an open record has starts.
-import ./arrangements { is_arranged, is_placed, packed_end }
+import ./arrangements { bytes_moved, is_arranged, is_placed, packed_end }
 import ./shapes { Shape, TooLarge, exact_end, max_size, rounded_up, word_size }
 
 internal inline fn count(block: [u8], shape: Shape, array: Size) -> u32 {
@@ -47,13 +47,7 @@ internal inline fn shrink(edit block: [u8], shape: Shape, array: Size, items: u3
     array < shape.items.size,
     items * shape.items[array].size <= sizes(block, shape)[array]
   claim block.size == old block.size and is_resized(old block, block, shape, array, items)
-  claim starts(block, shape)
-    == if items == 0 {
-      starts(old block, shape).with_item_at(array, 0)
-    } else {
-      starts(old block, shape)
-    }
-
+  claim moved_nothing(old block, block, shape)
   claim never panics
 
   set_count(edit block, shape, array, items)
@@ -277,6 +271,50 @@ internal spec fn has_room(before: [u8], after: [u8], shape: Shape, array: Size, 
       sizes(after, shape).with_item_at(array, size),
       after.size,
     )
+}
+
+// Whether no arrangement of the block in which `array` has `size` bytes would have moved fewer
+// bytes.
+internal spec fn moved_fewest(
+  before: [u8],
+  after: [u8],
+  shape: Shape,
+  array: Size,
+  size: Int,
+) -> Bool {
+  (old_starts, old_sizes) = (starts(before, shape), sizes(before, shape))
+  array < old_sizes.size and every rival: List<Int> {
+    if is_arranged(shape, rival, old_sizes.with_item_at(array, size), before.size) {
+      bytes_moved(old_starts, starts(after, shape), old_sizes, old_sizes.size)
+        <= bytes_moved(old_starts, rival, old_sizes, old_sizes.size)
+    }
+  }
+}
+
+// Whether every array that has items both before and after a change is where it was.
+internal spec fn moved_nothing(before: [u8], after: [u8], shape: Shape) -> Bool {
+  every array in 0..shape.items.size {
+    sizes(before, shape)[array] == 0
+      or sizes(after, shape)[array] == 0
+      or starts(after, shape)[array] == starts(before, shape)[array]
+  }
+}
+
+// Whether giving an array this count, in the same block, moved no more than it had to.
+internal spec fn moved_least(
+  before: [u8],
+  after: [u8],
+  shape: Shape,
+  array: Size,
+  count: Int,
+) -> Bool {
+  if array >= shape.items.size { return false }
+  size = count * shape.items[array].size
+  if size <= sizes(before, shape)[array] {
+    moved_nothing(before, after, shape)
+  } else {
+    moved_fewest(before, after, shape, array, size)
+  }
 }
 
 internal spec fn same_fields(a: [u8], b: [u8], shape: Shape) -> Bool {

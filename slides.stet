@@ -7,7 +7,9 @@
 part proofs/slides
 
 import ./arrangements { bytes_before, is_arranged, is_gap, others_in, packed_end }
-import ./headers { contents, has_room, is_sound, same_record, size_with_count, sizes, starts }
+import ./headers {
+  contents, has_room, is_sound, moved_fewest, same_record, size_with_count, sizes, starts,
+}
 import ./shapes { Shape, align_down, align_up, is_multiple, max_size, rounded_up }
 
 // The arrays that a growing array pushes to the right, which are those after it and before `wall`.
@@ -93,11 +95,19 @@ internal inline fn take_gap(
     is_gap(shape, old_starts, old_sizes, block.size, array, start, size)
   proved require old_sizes[array] == 0 or start == old_starts[array]
   claim has_room(old block, block, shape, array, size)
-  claim starts(block, shape) == old_starts.with_item_at(array, start)
+  claim moved_fewest(old block, block, shape, array, size)
   claim never panics
 
   headers.set_start(edit block, shape, array, start)
   proof arrangements.fill_gap(shape, old_starts, old_sizes, block.size, array, start, size)
+  proof arrangements.moved_and_run(
+    old_starts,
+    starts(block, shape),
+    old_sizes,
+    0,
+    0,
+    old_sizes.size,
+  )
 }
 
 // Arranges the block so that `array` has room for new_count items, which is more than it has now.
@@ -109,6 +119,7 @@ internal fn make_room(edit block: [u8], shape: Shape, array: Size, new_count: u3
   proved require is_growth(block, shape, array, size), size <= max_size
   claim if result {
     has_room(old block, block, shape, array, size)
+      and moved_fewest(old block, block, shape, array, size)
   } else {
     size_with_count(old block, shape, array, new_count) > block.size and block == old block
   }
@@ -121,6 +132,7 @@ internal fn make_room(edit block: [u8], shape: Shape, array: Size, new_count: u3
   }
 
   carry_out(edit block, shape, array, plan, proof_only(size))
+  proof cheapest_moves_fewest(old block, block, shape, array, size, plan)
   true
 }
 

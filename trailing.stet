@@ -195,7 +195,7 @@ pub fn Record.remove(edit self, array: L, at: Int) {
   require 0 <= at < @count(array)
   spec before = (old self).bytes_of(array)
   spec cut = at * item_size(array)
-  claim @block.size == old @block.size
+  claim @block.size == old @block.size and headers.moved_nothing(old @block, @block, L.shape)
   claim cut + item_size(array) <= before.size
     and @is_changed_from(
       old self,
@@ -216,7 +216,7 @@ pub fn Record.remove(edit self, array: L, at: Int) {
 
 // Keeps at most the first max_count items of an array. Nothing moves.
 pub inline fn Record.truncate(edit self, array: L, max_count: Size) {
-  claim @block.size == old @block.size
+  claim @block.size == old @block.size and headers.moved_nothing(old @block, @block, L.shape)
   claim headers.is_resized(
     old @block,
     @block,
@@ -360,7 +360,8 @@ internal spec fn Record.is_changed_from(
 }
 
 // Whether giving an array this count was refused just when the record would be too large, and then
-// changed nothing, and whether the block was replaced just when the arrays couldn't fit in it.
+// changed nothing, and whether the block was replaced just when the arrays couldn't fit in it. If
+// they could, no more of them moved than had to.
 internal spec fn Record.took_room_for(
   self,
   before: Record<L>,
@@ -370,5 +371,8 @@ internal spec fn Record.took_room_for(
 ) -> Bool {
   needed = headers.size_with_count(before.block, L.shape, array.index(), count)
   if needed > max_size { return was_refused and @block == before.block }
-  not was_refused and (@block.size != before.block.size) == (needed > before.block.size)
+  if was_refused { return false }
+  if needed > before.block.size { return @block.size > before.block.size }
+  @block.size == before.block.size
+    and headers.moved_least(before.block, @block, L.shape, array.index(), count)
 }

@@ -278,3 +278,151 @@ proof fn could_stay(
     shape.items[array].align,
   )
 }
+
+// Where the run of arrays that a rival arrangement moves begins, looking left from `from`.
+spec fn rival_first(block: [u8], shape: Shape, rival: [Int], from: Int) -> Int {
+  require 0 <= from <= shape.items.size, rival.size == shape.items.size
+  claim 0 <= result <= from and (result == 0 or stays(block, shape, rival, result - 1))
+  claim every other in result..from { not stays(block, shape, rival, other) }
+
+  if from == 0 or stays(block, shape, rival, from - 1) {
+    from
+  } else {
+    rival_first(block, shape, rival, from - 1)
+  }
+}
+
+// Where it ends, looking right.
+spec fn rival_wall(block: [u8], shape: Shape, rival: [Int], from: Int) -> Int {
+  require 0 <= from <= shape.items.size, rival.size == shape.items.size
+  decreases rival.size - from
+  claim from <= result <= rival.size
+    and (result == rival.size or stays(block, shape, rival, result))
+  claim every other in from..result { not stays(block, shape, rival, other) }
+
+  if from == rival.size or stays(block, shape, rival, from) {
+    from
+  } else {
+    rival_wall(block, shape, rival, from + 1)
+  }
+}
+
+spec fn stays(block: [u8], shape: Shape, rival: [Int], array: Int) -> Bool {
+  0 <= array < min(shape.items.size, rival.size)
+    and sizes(block, shape)[array] > 0
+    and rival[array] == starts(block, shape)[array]
+}
+
+// Any arrangement moves all of some run around the growing array. That run would also fit between
+// its walls if it were packed tight, so it's one of those that the plan beat.
+proof fn plan_beats_rival(
+  block: [u8],
+  shape: Shape,
+  array: Size,
+  size: Int,
+  plan: Plan,
+  rival: [Int],
+) {
+  spec old_starts = starts(block, shape)
+  spec old_sizes = sizes(block, shape)
+
+  require is_growth(block, shape, array, size), beats_staying(block, shape, array, size, plan)
+  require every first in 0..array + 1 { beats_runs_from(block, shape, array, size, first, plan) }
+  require is_arranged(shape, rival, old_sizes.with_item_at(array, size), block.size)
+
+  claim plan.bytes_moved <= arrangements.bytes_moved(old_starts, rival, old_sizes, old_sizes.size)
+
+  wanted = old_sizes.with_item_at(array, size)
+  wall = rival_wall(block, shape, rival, array + 1)
+  limit = wall_start(block, shape, wall)
+  prove arrangements.is_placed(shape, array, rival[array], wanted[array], block.size)
+  if stays(block, shape, rival, array) {
+    arrangements.packed_is_least(
+      shape,
+      rival,
+      wanted,
+      block.size,
+      old_sizes,
+      old_starts[array] + size,
+      array + 1,
+      wall,
+      limit,
+    )
+    prove clears(block, shape, array, old_starts[array] + size, wall)
+    arrangements.moved_and_run(old_starts, rival, old_sizes, array + 1, wall, old_sizes.size)
+  } else {
+    first = rival_first(block, shape, rival, array)
+    offset = wall_end(block, shape, first)
+    align = shape.items[array].align
+    prove first == 0 or offset == rival[first - 1] + wanted[first - 1]
+    arrangements.packed_is_least(
+      shape,
+      rival,
+      wanted,
+      block.size,
+      old_sizes,
+      offset,
+      first,
+      array,
+      rival[array],
+    )
+    shapes.multiples_are_apart(
+      rounded_up(packed_end(shape, old_sizes, offset, first, array), align),
+      rival[array],
+      align,
+    )
+    end = end_from_wall(block, shape, array, size, first)
+    arrangements.packed_is_least(
+      shape,
+      rival,
+      wanted,
+      block.size,
+      old_sizes,
+      end,
+      array + 1,
+      wall,
+      limit,
+    )
+    prove clears(block, shape, array, end, wall)
+    prove beats_runs_from(block, shape, array, size, first, plan)
+    arrangements.moved_and_run(old_starts, rival, old_sizes, first, wall, old_sizes.size)
+  }
+}
+
+proof fn cheapest_moves_fewest(
+  before: [u8],
+  after: [u8],
+  shape: Shape,
+  array: Size,
+  size: Int,
+  plan: Plan,
+) {
+  spec old_starts = starts(before, shape)
+  spec old_sizes = sizes(before, shape)
+
+  require is_growth(before, shape, array, size), is_plan(before, shape, array, size, plan)
+  require beats_staying(before, shape, array, size, plan)
+  require every first in 0..array + 1 { beats_runs_from(before, shape, array, size, first, plan) }
+  require every other in 0..shape.items.size {
+    (plan.first else array + 1) <= other < plan.push.wall
+      or starts(after, shape)[other] == old_starts[other]
+  }
+
+  claim moved_fewest(before, after, shape, array, size)
+
+  arrangements.moved_and_run(
+    old_starts,
+    starts(after, shape),
+    old_sizes,
+    plan.first else array + 1,
+    plan.push.wall,
+    old_sizes.size,
+  )
+  prove every rival: List<Int> {
+    if is_arranged(shape, rival, old_sizes.with_item_at(array, size), before.size) {
+      plan.bytes_moved <= arrangements.bytes_moved(old_starts, rival, old_sizes, old_sizes.size)
+    }
+  } by {
+    plan_beats_rival(before, shape, array, size, plan, rival)
+  }
+}
