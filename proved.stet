@@ -43,6 +43,10 @@ pub proof fn lookups_in_a_record<L: Layout>(record: Record<L>, array: L, at: Siz
   require array.index() < L.shape.items.size
 
   spec item = L.shape.items[array.index()]
+  claim blocks.is_intact(record.raw_block(), L.shape)
+    and record.block_size() == record.raw_block().size
+  claim record.fields() == blocks.fields(record.raw_block(), L.shape)
+  claim record.offset(array) == blocks.offset(record.raw_block(), L.shape, array.index())
   claim record.offset(array) % item.align == 0
   claim record.count(array) == record.count_of(array)
   claim record.items(array) == record.bytes_of(array)
@@ -68,6 +72,18 @@ pub fn overwrite(edit block: [u8], shape: Shape, array: Size, items: [u8]) {
 
   blocks.items(edit block, shape, array).copy_from(items)
   proof headers.items_were_written(old block, block, shape, array)
+}
+
+// The same goes for the fields.
+pub fn overwrite_fields(edit block: [u8], shape: Shape, fields: [u8]) {
+  require blocks.is_intact(block, shape)
+  claim blocks.is_intact(block, shape) and headers.same_counts(old block, block, shape)
+  claim every array in 0..shape.items.size {
+    headers.contents(block, shape, array) == headers.contents(old block, shape, array)
+  }
+
+  blocks.fields(edit block, shape).copy_from(fields)
+  proof headers.same_header(old block, block, shape)
 }
 
 pub type Change =
