@@ -139,6 +139,11 @@ internal inline fn align_up(offset: Size, align: u32) -> Size {
   claim result == rounded_up(offset, align)
   claim is_multiple(result, align) and offset <= result < offset + align
 
+  spec last = offset + align - 1
+  spec aligned = last - last % align
+  prove is_multiple(aligned, align) and offset <= aligned < offset + align
+  proof multiples_are_apart(rounded_up(offset, align), aligned, align)
+  proof multiples_are_apart(aligned, rounded_up(offset, align), align)
   (offset + align - 1) & ~(Int(align) - 1)
 }
 
