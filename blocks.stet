@@ -31,7 +31,6 @@ pub inline fn init(edit block: [u8], shape: Shape) fails NeedsBlock {
 
   if block.size < shape.header_size() { fail NeedsBlock { size: shape.header_size() } }
   block[..shape.header_size()].fill(0)
-  proof headers.zeros_are_blank(block, shape)
 }
 
 // Whether the header describes arrays that are aligned, in order and inside the block. That stays
@@ -51,7 +50,6 @@ pub inline fn is_intact(block: [u8], shape: Shape) -> Bool {
 
     start = Int(headers.start(block, shape, array))
     size = headers.unchecked_size(block, shape, array)
-    prove start == all_starts[array] and size == all_sizes[array]
     if start == 0 and size == 0 { continue }
     if not end <= start < block.size or align_down(start, item.align) != start { return false }
     if not 0 < size <= u64(block.size - start) { return false }
@@ -102,14 +100,10 @@ pub inline fn resize(edit block: [u8], shape: Shape, array: Size, new_count: Int
   claim fails == (needed > block.size)
   claim if succeeds {
     is_resized(old block, block, shape, array, new_count)
-  } else {
-    block == old block
+      and headers.moved_least(old block, block, shape, array, new_count)
   }
 
-  claim if succeeds {
-    headers.moved_least(old block, block, shape, array, new_count)
-  }
-
+  claim if fails { block == old block }
   claim if fails TooLarge(_) { needed > max_size }
   claim if fails NeedsBlock(asked) { asked.size == needed <= max_size }
   claim never allocates
@@ -138,7 +132,6 @@ internal inline fn try_resize(edit block: [u8], shape: Shape, array: Size, new_c
   claim never panics
 
   size = shape.items[array].size_of(new_count)
-  prove size == new_count * shape.items[array].size and new_count <= max_size
   old_size = headers.size(block, shape, array)
   if size <= old_size {
     headers.shrink(edit block, shape, array, u32(new_count))
@@ -152,10 +145,8 @@ internal inline fn try_resize(edit block: [u8], shape: Shape, array: Size, new_c
     return false
   }
 
-  prove headers.has_room(old block, block, shape, array, size)
   spec roomy = block
   start = Int(headers.start(block, shape, array))
-  prove shape.header_end() <= start and start + size <= block.size
   block[start + old_size..start + size].fill(0)
   proof headers.same_header(roomy, block, shape)
   headers.set_count(edit block, shape, array, u32(new_count))
@@ -168,7 +159,6 @@ internal inline fn try_resize(edit block: [u8], shape: Shape, array: Size, new_c
     new_count,
     repeated_byte(0, size - old_size),
   )
-  proof headers.resized_record_fits(old block, block, shape, array, new_count)
   true
 }
 
@@ -194,8 +184,6 @@ pub inline fn resize_into(block: [u8], edit target: [u8], shape: Shape, array: S
   spec wanted = headers.sizes(block, shape).with_item_at(array, new_count * shape.items[array].size)
   proof headers.size_with_count_is_packed(block, shape, array, new_count)
   proof arrangements.split_run(shape, wanted, shape.header_end(), 0, array + 1, wanted.size)
-  prove wanted[array] <= max_size
-  prove new_count <= max_size
 
   // The other arrays that have items share half of the spare room, and this one gets the rest.
   spare = target.size - needed
@@ -209,7 +197,6 @@ pub inline fn resize_into(block: [u8], edit target: [u8], shape: Shape, array: S
   share = if others == 0 { 0 } else { align_down(spare / (2 * others), shape.align) }
   prove 0 <= share * others <= spare
   own_share = align_down(spare - share * others, shape.align)
-  prove is_multiple(share, shape.align)
 
   var end = shape.header_size()
   target[..end].copy_from(block[..end])
@@ -245,8 +232,6 @@ pub inline fn resize_into(block: [u8], edit target: [u8], shape: Shape, array: S
       arrangements.split_run(shape, wanted, shape.header_end(), 0, other + 1, wanted.size)
       arrangements.others_add_up(wanted, array, 0, other + 1, wanted.size)
       mul_monotonic(others_in(wanted, array, 0, other + 1), others, share)
-      prove is_multiple(shape.align, item.align)
-      shapes.multiple_of_multiple(slack, shape.align, item.align)
       shapes.slack_adds_no_padding(
         end,
         packed_end(shape, wanted, shape.header_end(), 0, other),
@@ -258,11 +243,9 @@ pub inline fn resize_into(block: [u8], edit target: [u8], shape: Shape, array: S
     }
 
     prove packed_end(shape, wanted, shape.header_end(), 0, other + 1) + slack <= target.size
-    prove wanted[other] <= target.size
     size = headers.size(target, shape, other)
     start = if size == 0 { 0 } else { align_up(end, item.align) }
     prove start + size <= packed_end(shape, wanted, shape.header_end(), 0, other + 1) + slack
-    prove is_placed(shape, other, start, wanted[other], target.size)
     copy_array(block, edit target, shape, other, start)
     if size > 0 {
       end = start + size + if other == array { own_share } else { share }
@@ -293,16 +276,10 @@ inline fn copy_array(block: [u8], edit target: [u8], shape: Shape, array: Size, 
 
   claim never panics
 
-  prove headers.array_size(target, shape, array) == new_sizes[array]
-  prove start + headers.array_size(target, shape, array) <= target.size
-  prove shape.header_end() <= block.size <= max_size
-  prove headers.stated_start(block, shape, array) + headers.array_size(block, shape, array)
-    <= block.size
   size = headers.size(target, shape, array)
   kept = items(block, shape, array).first_items(size)
   target[start..start + kept.size].copy_from(kept)
   target[start + kept.size..start + size].fill(0)
-  prove target[start..start + size] == resized(contents(block, shape, array), size)
   proof headers.same_header(old target, target, shape)
   headers.set_start(edit target, shape, array, start)
 }

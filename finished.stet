@@ -62,10 +62,8 @@ pub inline fn squeeze(block: [u8], edit target: [u8], shape: Shape) -> Size fail
     proof squeeze_one_more(block, shape, array)
     prove stated_end(block, shape, array + 1) <= size
     bytes = blocks.items(block, shape, array)
-    prove bytes == headers.contents(block, shape, array)
     if bytes.is_empty() { continue }
     start = align_up(end, item.align)
-    prove start + bytes.size == stated_end(block, shape, array + 1)
     target[end..start].fill(0)
     end = start + bytes.size
     target[start..end].copy_from(bytes)
@@ -129,9 +127,6 @@ pub inline fn offset(record: [u8], shape: Shape, array: Size) -> Size {
 
   claim result + headers.array_size(record, shape, array) <= stated_size(record, shape)
 
-  prove stated_end(record, shape, array)
-    <= stated_end(record, shape, array + 1)
-    <= stated_size(record, shape)
   if count(record, shape, array) == 0 { return 0 }
   align_up(end_before(record, shape, array), shape.items[array].align)
 }

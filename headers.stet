@@ -354,25 +354,10 @@ internal proof fn counts_decide_sizes(a: [u8], b: [u8], shape: Shape, offset: In
   }
 }
 
-internal proof fn zeros_are_blank(block: [u8], shape: Shape) {
-  require shape.header_end() <= block.size <= max_size
-  require every at in 0..shape.header_end() { block[at] == 0 }
-  claim is_blank(block, shape)
-
-  prove every array in 0..shape.items.size {
-    stated_count(block, shape, array) == 0 and stated_start(block, shape, array) == 0
-  }
-}
-
 internal proof fn same_header(a: [u8], b: [u8], shape: Shape) {
   require shape.header_end() <= min(a.size, b.size)
   require every at in shape.fields_size..shape.header_end() { a[at] == b[at] }
   claim same_counts(a, b, shape) and starts(a, shape) == starts(b, shape)
-
-  prove every array in 0..shape.items.size {
-    stated_count(a, shape, array) == stated_count(b, shape, array)
-      and stated_start(a, shape, array) == stated_start(b, shape, array)
-  }
 }
 
 internal proof fn size_with_count_is_packed(
@@ -393,22 +378,10 @@ internal proof fn size_with_count_is_packed(
   }
 
   spec end = packed_end(shape, wanted, shape.header_end(), 0, array + 1)
-  prove end == exact_end(
-    shape.items[array],
-    tight_end(block, shape, shape.header_end(), 0, array),
-    new_count,
-  )
   prove every stop in array + 1..shape.items.size + 1 {
     tight_end(block, shape, end, array + 1, stop)
       == packed_end(shape, wanted, shape.header_end(), 0, stop)
   }
-}
-
-// An array needs less padding than it has bytes.
-internal proof fn padding_is_small(block: [u8], shape: Shape, array: Size) {
-  require array < shape.items.size
-  claim shape.items[array].align <= shape.items[array].size
-  claim sizes(block, shape)[array] == 0 or shape.items[array].size <= sizes(block, shape)[array]
 }
 
 internal proof fn tight_is_packed(block: [u8], shape: Shape, offset: Int, first: Int, stop: Int) {
@@ -451,10 +424,7 @@ internal proof fn resized_record_fits(
   claim size_with_count(before, shape, array, new_count) <= after.size
 
   wanted = sizes(before, shape).with_item_at(array, new_count * shape.items[array].size)
-  prove every other in 0..wanted.size { wanted[other] == sizes(after, shape)[other] } by {
-    prove counts(after, shape)[other]
-      == if other == array { new_count } else { counts(before, shape)[other] }
-  }
+  prove every other in 0..wanted.size { wanted[other] == sizes(after, shape)[other] }
 
   size_with_count_is_packed(before, shape, array, new_count)
   arrangements.packed_is_least(
@@ -503,21 +473,8 @@ internal proof fn room_was_filled(
     contents(before, shape, array) + added,
   )
 
-  prove is_sound(after, shape)
   prove is_placed(shape, array, starts(after, shape)[array], sizes(after, shape)[array], after.size)
   prove contents(after, shape, array) == contents(roomy, shape, array) + added
-  prove every other in 0..shape.items.size {
-    other == array or contents(after, shape, other) == contents(roomy, shape, other)
-  } by {
-    prove is_placed(
-      shape,
-      other,
-      starts(after, shape)[other],
-      sizes(after, shape)[other],
-      after.size,
-    )
-    prove other == array or sizes(after, shape)[other] == sizes(roomy, shape)[other]
-  }
 }
 
 // A caller may write anything in the fields and the arrays. The functions that lend them can't have

@@ -54,8 +54,6 @@ pub proof fn lookups_in_a_record<L: Layout>(record: Record<L>, array: L, at: Siz
     (at + 1) * item.size <= record.bytes_of(array).size
       and record.item(array, at) == record.bytes_of(array)[at * item.size..(at + 1) * item.size]
   }
-
-  if at < record.count_of(array) { mul_monotonic(at + 1, record.count_of(array), item.size) }
 }
 
 // Whatever a caller writes in an array, the record stays intact, and nothing else changes.
@@ -83,7 +81,6 @@ pub fn overwrite_fields(edit block: [u8], shape: Shape, fields: [u8]) {
   }
 
   blocks.fields(edit block, shape).copy_from(fields)
-  proof headers.same_header(old block, block, shape)
 }
 
 pub type Change =
@@ -132,7 +129,6 @@ pub fn squeeze_then_read(
   size = finished.squeeze(block, edit bytes[start..], shape)
   proof finished.squeezed_reads_back(block, bytes[start..], shape, array)
   record = finished.record_at(bytes, shape, start)
-  prove record == finished.squeezed(block, shape)
   record.size == size and reads_as(record, block, shape, array)
 }
 
@@ -163,18 +159,10 @@ pub fn finish_then_read<L: Layout>(
 
   start = record.finish(edit bytes)
   bytes.extend(later)
-  prove bytes[start..] == record.squeezed() + later
   proof finished.squeezed_reads_back(record.raw_block(), bytes[start..], L.shape, array.index())
   found = Finished<L>.at(bytes, start)
-  prove found.bytes == record.squeezed() and found.start == start
   proof finished.squeezed_reads_back(record.raw_block(), found.bytes, L.shape, array.index())
   offset = found.offset(array)
-  spec align = L.shape.items[array.index()].align
-  proof {
-    prove shapes.is_multiple(L.shape.align, align)
-    shapes.multiple_of_multiple(start, L.shape.align, align)
-    shapes.multiples_add(start, offset, align)
-  }
 
   found.fields() == record.fields()
     and found.count(array) == record.count(array)

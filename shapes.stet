@@ -50,8 +50,6 @@ pub fn Shape.new(items: [Item], fields_size: u32 = 0, fields_align: u32 = 1) -> 
     align = max(align, item.align)
   }
 
-  proof smaller_power_divides(fields_align, align)
-  proof smaller_power_divides(4, align)
   prove every item in items { align % item.align == 0 } by {
     smaller_power_divides(item.align, align)
   }
@@ -199,8 +197,6 @@ pub spec fn is_multiple(number: Int, align: Int) -> Bool {
 internal proof fn smaller_power_divides(small: u32, large: u32) {
   require small.is_power_of_two(), large.is_power_of_two(), small <= large
   claim large % small == 0
-
-  prove large & (small - 1) == 0 by bits
 }
 
 // Two multiples of an alignment are never closer than it.
@@ -212,22 +208,16 @@ internal proof fn multiples_are_apart(low: Int, high: Int, align: Int) {
 internal proof fn multiples_add(a: Int, b: Int, align: Int) {
   require is_multiple(a, align), is_multiple(b, align)
   claim is_multiple(a + b, align)
-
-  division_is_unique(a + b, align, a / align + b / align, 0)
 }
 
 internal proof fn multiples_scale(number: Int, times: Int, align: Int) {
   require is_multiple(number, align), times >= 0
   claim is_multiple(number * times, align)
-
-  division_is_unique(number * times, align, number / align * times, 0)
 }
 
 internal proof fn multiple_of_multiple(number: Int, large: Int, small: Int) {
   require is_multiple(number, large), is_multiple(large, small)
   claim is_multiple(number, small)
-
-  multiples_scale(large, number / large, small)
 }
 
 // Starting later by a multiple of the alignment adds no padding.
@@ -235,18 +225,11 @@ internal proof fn slack_adds_no_padding(offset: Int, tight: Int, slack: Int, ali
   require 0 <= offset <= tight + slack, tight >= 0, is_multiple(slack, align)
   claim rounded_up(offset, align) <= rounded_up(tight, align) + slack
 
-  prove align > 0
-
   multiples_add(rounded_up(tight, align), slack, align)
-  multiples_are_apart(rounded_up(offset, align), rounded_up(tight, align) + slack, align)
 }
 
 // Padding is the same whether it's measured from 0 or from an aligned start.
 internal proof fn padding_is_relative(start: Int, offset: Int, align: Int) {
   require offset >= 0, is_multiple(start, align)
   claim rounded_up(start + offset, align) == start + rounded_up(offset, align)
-
-  slack_adds_no_padding(start + offset, offset, start, align)
-  multiples_add(rounded_up(offset, align), start, align)
-  multiples_are_apart(rounded_up(offset, align) + start, rounded_up(start + offset, align), align)
 }

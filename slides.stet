@@ -155,8 +155,9 @@ fn cheapest_plan(block: [u8], shape: Shape, array: Size, size: Size) -> Plan? {
 
   var first = array
   loop {
-    invariant first <= array
     invariant moved_left == bytes_before(old_sizes, array + 1) - bytes_before(old_sizes, first)
+
+    // The best plan so far is a real one, and no run that has been tried moves less.
     invariant if best is some(plan) { is_plan(block, shape, array, size, plan) }
     invariant beats_staying(block, shape, array, size, best)
     invariant every tried in first + 1..array + 1 {
@@ -177,7 +178,6 @@ fn cheapest_plan(block: [u8], shape: Shape, array: Size, size: Size) -> Plan? {
     while first > 0 and headers.count(block, shape, first - 1) == 0 {
       invariant first <= widest
         and bytes_before(old_sizes, first) == bytes_before(old_sizes, widest)
-      invariant every skipped in first..widest { old_sizes[skipped] == 0 }
 
       first -= 1
     }
@@ -186,21 +186,11 @@ fn cheapest_plan(block: [u8], shape: Shape, array: Size, size: Size) -> Plan? {
       beats_runs_from(block, shape, array, size, tried, best)
     }
 
-    spec earlier_best = best
     if push_right(block, shape, array, end_when_packed(block, shape, array, size, first))
         is some(push) {
       bytes_moved = moved_left + push.bytes_moved
       is_cheaper = if best is some(plan) { bytes_moved < plan.bytes_moved } else { true }
       if is_cheaper { best = Plan { first, push, bytes_moved } }
-    }
-
-    prove beats_runs_from(block, shape, array, size, first, best)
-    prove if earlier_best is some(earlier) {
-      best is some(plan) and plan.bytes_moved <= earlier.bytes_moved
-    }
-
-    prove every tried in first..array + 1 {
-      beats_runs_from(block, shape, array, size, tried, best)
     }
 
     if first == 0 { return best }
@@ -213,7 +203,8 @@ fn cheapest_plan(block: [u8], shape: Shape, array: Size, size: Size) -> Plan? {
 // against the left wall.
 inline fn end_when_packed(block: [u8], shape: Shape, array: Size, size: Size, first: Size) -> Size {
   proved require is_growth(block, shape, array, size), size <= max_size, first <= array
-  claim result == end_from_wall(block, shape, array, size, first) and result <= 8 * max_size
+  claim result == end_from_wall(block, shape, array, size, first)
+  claim result <= 8 * max_size  // Any bound would do that keeps later sums from overflowing.
   claim never panics
 
   spec old_sizes = sizes(block, shape)
@@ -247,9 +238,6 @@ inline fn push_right(block: [u8], shape: Shape, array: Size, array_end: Size) ->
     invariant end == packed_end(shape, old_sizes, array_end, array + 1, other)
     invariant bytes_moved == bytes_before(old_sizes, other) - bytes_before(old_sizes, array + 1)
     invariant 0 <= bytes_moved and end <= array_end + 2 * bytes_moved
-    invariant every passed in array + 1..other {
-      not clears(block, shape, array, array_end, passed)
-    }
 
     // An empty array starts at 0, so it's never taken for a wall.
     start = headers.start(block, shape, other)
@@ -406,6 +394,8 @@ inline fn slide_right(
     limit = align_down(limit - share - size, shape.items[other].align)
     proof shapes.multiples_are_apart(lowest, limit, align)
     prove not clears(old block, shape, array, array_end, other)
+
+    // It moves right, and so away from the arrays that have yet to move.
     prove starts(block, shape)[other] < limit
     move(edit block, shape, other, limit, proof_only(size))
     prove sizes(block, shape).with_item_at(other, size) == sizes(block, shape)
@@ -478,21 +468,19 @@ inline fn slide_left(
       prove start + size <= packed_end(shape, old_sizes, wall, first, other + 1) + share * shares
       arrangements.others_add_up(old_sizes, array, first, other, array)
       mul_monotonic(shares, shares_before(old_sizes, array, first), share)
-      prove end_from_wall(old block, shape, array, new_size, other + 1) > room_end
       if start > old_starts[other] {
         could_stay(old block, shape, array, new_size, first, other, share * shares)
       }
     }
 
+    // It moves left, and so away from the arrays that have yet to move.
     prove start <= old_starts[other]
     move(edit block, shape, other, start, proof_only(size))
-    prove sizes(block, shape).with_item_at(other, size) == sizes(block, shape)
     end = start + size + share
     spec shares += 1
   }
 
   proof {
-    shares_scale(shape, old_sizes, array, first, array + 1, share, shares)
     shapes.slack_adds_no_padding(
       end,
       packed_end(shape, old_sizes, wall, first, array),
@@ -539,7 +527,6 @@ inline fn spare_share(block: [u8], shape: Shape, array: Size, plan: Plan) -> Siz
 
   // A multiple of every alignment in the run shifts it without adding any padding.
   share = if others == 0 { 0 } else { align_down(plan.push.spare / (4 * others), align) }
-  proof if others > 0 { mul_monotonic(share, plan.push.spare / (4 * others), others) }
   prove every other in first..plan.push.wall {
     if other == array or old_sizes[other] != 0 { is_multiple(share, shape.items[other].align) }
   } by {
@@ -566,8 +553,6 @@ inline fn move(edit block: [u8], shape: Shape, array: Size, to: Size, room: Proo
     block.copy_items(headers.start(block, shape, array), to, size)
   }
 
-  prove headers.same_outside(old block, block, to, to + size)
-  prove block[to..to + size] == contents(old block, shape, array)
   proof headers.same_header(old block, block, shape)
   headers.set_start(edit block, shape, array, to)
   proof arrangements.fill_gap(shape, old_starts, old_sizes, block.size, array, to, room)

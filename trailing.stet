@@ -41,7 +41,6 @@ pub fn Record.new(room: Size = 64) -> Record<L> {
 
   // A header of zeros is what `blocks.init` would write.
   block = List.filled(L.shape.header_size() + room, u8(0))
-  proof headers.zeros_are_blank(block, L.shape)
   Record { block }
 }
 
@@ -127,16 +126,12 @@ pub inline fn Record.extend(edit self, array: L, items: [u8]) fails TooLarge {
     @is_changed_from(old self, array, total, (old self).bytes_of(array) + items)
   }
 
-  if items.is_empty() {
-    proof headers.resized_record_fits(@block, @block, L.shape, array.index(), total)
-    return
-  }
+  if items.is_empty() { return }
 
   count = @count(array)
   new_count = count + items.size / item_size(array)
   old_size = count * item_size(array)
   prove old_size == headers.sizes(@block, L.shape)[array.index()]
-  prove new_count * item_size(array) == old_size + items.size
   if slides.start_without_moving(@block, L.shape, array.index(), old_size + items.size)
       is some(start) {
     slides.take_gap(edit @block, L.shape, array.index(), start, proof_only(old_size + items.size))
@@ -236,7 +231,6 @@ pub fn Record.clear(edit self) {
   claim headers.is_blank(@block, L.shape) and @block.size == old @block.size
 
   @block[..L.shape.header_size()].fill(0)
-  proof headers.zeros_are_blank(@block, L.shape)
 }
 
 // Adds a squeezed copy of the record to the end of `bytes`, after any padding that its alignment
@@ -249,24 +243,17 @@ pub fn Record.finish(self, edit bytes: List<u8>) -> ignorable Size {
 
   start = shapes.align_up(bytes.size, L.shape.align)
   bytes.grow_to(start, 0)
-  prove bytes == padded
   bytes.extend(@block[..L.shape.finished_header_size()])
   for array, item in L.shape.items {
     invariant bytes == padded + finished.squeezed_before(@block, L.shape, array)
 
-    proof finished.squeeze_one_more(@block, L.shape, array)
     items = blocks.items(@block, L.shape, array)
-    prove items == headers.contents(@block, L.shape, array)
     if items.is_empty() { continue }
     proof {
-      prove shapes.is_multiple(L.shape.align, item.align)
-      shapes.multiple_of_multiple(start, L.shape.align, item.align)
       shapes.padding_is_relative(start, bytes.size - start, item.align)
     }
 
-    spec unpadded = bytes
     bytes.grow_to(shapes.align_up(bytes.size, item.align), 0)
-    prove bytes == unpadded + repeated_byte(0, bytes.size - unpadded.size)
     bytes.extend(items)
   }
 

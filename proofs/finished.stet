@@ -8,8 +8,6 @@ proof fn squeezed_sizes(block: [u8], shape: Shape, arrays: Size) {
 
   if arrays == 0 { return }
   squeezed_sizes(block, shape, arrays - 1)
-  prove headers.contents(block, shape, arrays - 1).size
-    == headers.array_size(block, shape, arrays - 1)
 }
 
 internal proof fn squeeze_one_more(block: [u8], shape: Shape, array: Size) {
@@ -27,9 +25,6 @@ internal proof fn squeeze_one_more(block: [u8], shape: Shape, array: Size) {
   claim before.size == stated_end(block, shape, array)
   claim before.size + padding + bytes.size == stated_end(block, shape, array + 1)
   claim squeezed_before(block, shape, array + 1) == before + repeated_byte(0, padding) + bytes
-
-  squeezed_sizes(block, shape, array)
-  squeezed_sizes(block, shape, array + 1)
 }
 
 proof fn squeezing_never_grows(block: [u8], shape: Shape) {
@@ -77,10 +72,7 @@ internal proof fn squeezed_reads_back(block: [u8], bytes: [u8], shape: Shape, ar
 
   squeezing_never_grows(block, shape)
   later_arrays_only_add(block, shape, 0, shape.items.size)
-  prove bytes[..shape.counts_end()] == block[..shape.counts_end()]
   headers.counts_decide_sizes(block, bytes, shape, shape.counts_end())
   prove end == stated_end(block, shape, array + 1)
-  squeeze_one_more(block, shape, array)
   later_arrays_only_add(block, shape, array + 1, shape.items.size)
-  prove bytes[..end] == squeezed_before(block, shape, array + 1)
 }

@@ -149,14 +149,6 @@ proof fn shares_scale(
 ) {
   require is_share(shape, old_sizes, array, first, wall, share), times >= 0
   claim is_share(shape, old_sizes, array, first, wall, share * times)
-
-  prove every other in first..wall {
-    if other == array or old_sizes[other] != 0 {
-      is_multiple(share * times, shape.items[other].align)
-    }
-  } by {
-    shapes.multiples_scale(share, times, shape.items[other].align)
-  }
 }
 
 // These bounds keep the sums in a plan from overflowing.
@@ -178,11 +170,6 @@ proof fn sizes_are_small(block: [u8], shape: Shape) {
     shape.items.size,
     block.size,
   )
-  prove every array in 0..shape.items.size {
-    old_sizes[array] == 0 or shape.items[array].align <= old_sizes[array]
-  } by {
-    headers.padding_is_small(block, shape, array)
-  }
 }
 
 // The widest run is the whole record, so if there's no plan, no arrangement has room.
@@ -198,7 +185,6 @@ proof fn no_run_means_no_room(block: [u8], shape: Shape, array: Size, new_count:
   array_end = end_from_wall(block, shape, array, size, 0)
   prove not clears(block, shape, array, array_end, shape.items.size)
   headers.tight_is_packed(block, shape, shape.header_end(), 0, array)
-  headers.tight_is_packed(block, shape, array_end, array + 1, shape.items.size)
 }
 
 // If an array on the left of a cheapest plan's run stayed, the growing one would end too late.
@@ -224,8 +210,6 @@ proof fn cant_stay(
   spec staying = end_from_wall(block, shape, array, size, other + 1)
   claim staying > planned + slack
 
-  prove bytes_in(block, shape, other + 1, plan.push.wall) < plan.bytes_moved
-  prove not clears(block, shape, array, staying, plan.push.wall)
   if staying <= planned + slack {
     arrangements.slack_carries_through(
       shape,
@@ -335,7 +319,6 @@ proof fn plan_beats_rival(
   wanted = old_sizes.with_item_at(array, size)
   wall = rival_wall(block, shape, rival, array + 1)
   limit = wall_start(block, shape, wall)
-  prove arrangements.is_placed(shape, array, rival[array], wanted[array], block.size)
   if stays(block, shape, rival, array) {
     arrangements.packed_is_least(
       shape,
@@ -348,13 +331,11 @@ proof fn plan_beats_rival(
       wall,
       limit,
     )
-    prove clears(block, shape, array, old_starts[array] + size, wall)
     arrangements.moved_and_run(old_starts, rival, old_sizes, array + 1, wall, old_sizes.size)
   } else {
     first = rival_first(block, shape, rival, array)
     offset = wall_end(block, shape, first)
     align = shape.items[array].align
-    prove first == 0 or offset == rival[first - 1] + wanted[first - 1]
     arrangements.packed_is_least(
       shape,
       rival,
@@ -383,8 +364,6 @@ proof fn plan_beats_rival(
       wall,
       limit,
     )
-    prove clears(block, shape, array, end, wall)
-    prove beats_runs_from(block, shape, array, size, first, plan)
     arrangements.moved_and_run(old_starts, rival, old_sizes, first, wall, old_sizes.size)
   }
 }
