@@ -112,6 +112,20 @@ pub fn change_anything<L: Layout>(edit record: Record<L>, array: L, change: Chan
   }
 }
 
+// Nor does looking anything up in a Record, or finishing it.
+pub fn look_up_in_record<L: Layout>(record: Record<L>, array: L, at: Size, edit bytes: List<u8>) {
+  require array.index() < L.shape.items.size
+  claim never panics
+
+  _ = record.fields()
+  offset = record.offset(array)
+  count = record.count(array)
+  prove offset + count * L.shape.items[array.index()].size <= record.block_size()
+  _ = record.items(array)
+  if at < count { _ = record.item(array, at) }
+  record.finish(edit bytes)
+}
+
 // A squeezed record is accepted, and reads back as it was written, whatever is stored around it.
 pub fn squeeze_then_read(
   block: [u8],

@@ -240,6 +240,7 @@ pub fn Record.finish(self, edit bytes: List<u8>) -> ignorable Size {
     old bytes + repeated_byte(0, shapes.rounded_up(old bytes.size, L.shape.align) - old bytes.size)
   claim result == padded.size and result % L.shape.align == 0
   claim bytes == padded + @squeezed()
+  claim never panics
 
   start = shapes.align_up(bytes.size, L.shape.align)
   bytes.grow_to(start, 0)
@@ -310,6 +311,7 @@ pub inline fn Finished.items(self, array: L) -> [u8] {
 // Returns the bytes of one item.
 pub inline fn Finished.item(self, array: L, at: Int) -> [u8] {
   require 0 <= at < @count(array)
+  claim appears_at(@items(array), result, at * item_size(array)) and result.size == item_size(array)
 
   @items(array).chunk(at, item_size(array))
 }
