@@ -22,3 +22,4 @@
 - Items that `resize` adds are zeros, and so is all the padding in and between finished records.
 - A finished record has no padding at its end. The next one is padded in front, so records of different shapes can share a list, though `each` reads only one kind.
 - Finished records have no tag or checksum. Bytes that are read with another shape, or from an aligned offset where no record starts, may be accepted and give wrong items.
+- The lookups in `finished` are for bytes that `record_at` returned. On any others they may panic.

@@ -87,18 +87,38 @@ bench/main.stet compares it with a list for each array. To run it: `stet build b
 So on small nodes it saves allocations and not much time: an open record is one allocation, and a finished one costs 4 bytes for each array, plus padding. Huge arrays are slower than lists, because a block has to be filled completely before it's replaced, which takes several slides.
 
 ## What's proved
+These hold for every shape, alignment and count. The rules about several calls are in proved.stet.
+
+**Growing and shrinking**
+- A record is *intact* if every array is aligned, inside the block, and apart from the header and the other arrays. `blocks.is_intact` tests exactly that, and a Record is always intact.
+- After `blocks.resize`, `blocks.resize_into`, or a Record's `resize`, `push`, `extend`, `insert`, `remove` or `truncate`, the record is intact. The array has just the items that a list would have, and the fields and the other arrays have the bytes that they had. `init`, `new` and `clear` leave empty arrays and fields of zeros.
+- Writing through `fields` or `items` leaves the record intact, and changes no other array.
+- `blocks.resize` and `blocks.resize_into` fail exactly when the arrays can't fit. They then name the smallest block that would do, or say `TooLarge` if that would pass 2^32 - 1 bytes. A Record fails exactly in that last case, and otherwise gets a larger block exactly when the arrays can't fit. A call that fails changes no byte.
+- When an array grows within its block, no arrangement of the arrays in the same order would have moved fewer bytes. That counts the arrays whose offset changes. Shrinking moves none.
 - `Shape.block_size` and `Shape.finished_size` give the exact size, and refuse exactly the counts that would pass 2^32 - 1 bytes.
-- `blocks.resize` asks for a larger block only when the arrays can't fit in the present one, and then names the smallest size that would hold them. It says `TooLarge` only when they'd pass the limit. `Record.resize` changes its block's size only when the arrays can't fit.
-- `blocks.resize_into` fails exactly when the arrays can't fit in the target.
-- When one of those three fails, no byte has changed.
-- The check of a stored record never panics, whatever the bytes are. It accepts exactly the records whose start is aligned and whose counts fit both the bytes and the limit. The offset of a finished array that has items is aligned, and comes after the header and the arrays before it.
+
+**Finished records**
+- `finished.squeeze` and `Record.finish` write the same bytes: the fields and counts, and then each array after as few zeros as will align it. They change no byte around those, except that `finish` first pads the list with zeros. `squeeze` fails exactly when its target is too small, and then changes nothing.
+- What they write is accepted, and reads back with the same fields, counts and items, whatever is stored around it. For `squeeze`, you have to choose an aligned start.
+- The check of a stored record accepts exactly those whose start is aligned and whose counts fit both the bytes and the limit. Each of its arrays is aligned, and lies inside the record, after the header and the arrays before it.
+
+**Panics and memory**
+- Whatever the stored bytes are, the check never panics, and nor does any lookup in a record that it accepted. `Finished.each` comes to an end without a panic, if your closure does.
+- `blocks.resize`, `blocks.resize_into`, `finished.squeeze`, and a Record's lookups, changes and `finish` never panic, apart from the mistakes that are checked at run time.
 - `blocks.resize`, `blocks.resize_into` and `finished.squeeze` never allocate.
 
-## What's only tested
-These are compared with a plain list for each array, over generated shapes and steps:
-- An open record's arrays stay aligned, apart and inside the block, and keep their contents. So a resize that can't fit never succeeds.
-- A slide moves the fewest bytes, which is checked against a search of every arrangement.
-- A Record's other methods, and that a finished record reads back as it was written.
-- Looking up the arrays of a stored record that was accepted never panics.
+**Where the proofs stop**
+- They take it that your Layout's `index` returns. Nothing checks that it gives each array a different position.
+- They don't cover running out of memory, or what you do to the header of a block or a stored record of your own.
+- If your program has claims that depend on a Record, its release proves the package's claims that they need again, for your Layout. That took a few seconds for a program like the demo.
 
-test/largest.stet fills a record to 2^32 - 1 bytes. A caller's mistakes, such as an item of the wrong size or a position that's out of range, are checked at run time, and panic. `blocks.resize`, `blocks.resize_into` and `finished.squeeze` check in the same way that the header they're given is intact. That takes a step for each array, however many items it has, so the compiler's `slow-guard` warning on those calls is safe to allow.
+## What's only tested
+- That `Finished.each` visits every record once and in order, and stops at the first failure.
+- Which of the three reasons a `Malformed` gives.
+- That the padding between the fields and the counts is zeros.
+- How the spare room is shared out, so that arrays that grow in turn seldom move, and that a Record's block doubles.
+
+The tests also compare records with a plain list for each array, over generated shapes and steps, and each slide with a search of every arrangement. Other tests use alignments of up to 4096. test/largest.stet fills a record to 2^32 - 1 bytes, and sees that each way of growing it is refused.
+
+## What's checked at run time
+A caller's mistakes panic, such as an item of the wrong size, or a position or an `index` that's out of range. `blocks.resize`, `blocks.resize_into` and `finished.squeeze` check in the same way that the header they're given is intact. That takes a step for each array, however many items it has, so the compiler's `slow-guard` warning on those calls is safe to allow.
