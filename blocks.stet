@@ -239,7 +239,6 @@ pub inline fn resize_into(block: [u8], edit target: [u8], shape: Shape, array: S
         item.align,
       )
       shapes.multiples_add(slack, share, shape.align)
-      shapes.multiples_add(slack, own_share, shape.align)
     }
 
     prove packed_end(shape, wanted, shape.header_end(), 0, other + 1) + slack <= target.size

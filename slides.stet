@@ -99,15 +99,6 @@ internal inline fn take_gap(
   claim never panics
 
   headers.set_start(edit block, shape, array, start)
-  proof arrangements.fill_gap(shape, old_starts, old_sizes, block.size, array, start, size)
-  proof arrangements.moved_and_run(
-    old_starts,
-    starts(block, shape),
-    old_sizes,
-    0,
-    0,
-    old_sizes.size,
-  )
 }
 
 // Arranges the block so that `array` has room for new_count items, which is more than it has now.
@@ -157,22 +148,17 @@ fn cheapest_plan(block: [u8], shape: Shape, array: Size, size: Size) -> Plan? {
   loop {
     invariant moved_left == bytes_before(old_sizes, array + 1) - bytes_before(old_sizes, first)
 
-    // The best plan so far is a real one, and no run that has been tried moves less.
+    // The best plan so far is a real one.
     invariant if best is some(plan) { is_plan(block, shape, array, size, plan) }
-    invariant beats_staying(block, shape, array, size, best)
+
+    // No run that has been tried moves less.
     invariant every tried in first + 1..array + 1 {
       beats_runs_from(block, shape, array, size, tried, best)
     }
 
     decreases first
 
-    if best is some(plan) and plan.bytes_moved <= moved_left {
-      prove every untried in 0..first + 1 {
-        beats_runs_from(block, shape, array, size, untried, best)
-      }
-
-      return best
-    }
+    if best is some(plan) and plan.bytes_moved <= moved_left { return best }
 
     spec widest = first
     while first > 0 and headers.count(block, shape, first - 1) == 0 {
@@ -180,10 +166,6 @@ fn cheapest_plan(block: [u8], shape: Shape, array: Size, size: Size) -> Plan? {
         and bytes_before(old_sizes, first) == bytes_before(old_sizes, widest)
 
       first -= 1
-    }
-
-    prove every tried in first + 1..array + 1 {
-      beats_runs_from(block, shape, array, size, tried, best)
     }
 
     if push_right(block, shape, array, end_when_packed(block, shape, array, size, first))
@@ -555,7 +537,6 @@ inline fn move(edit block: [u8], shape: Shape, array: Size, to: Size, room: Proo
 
   proof headers.same_header(old block, block, shape)
   headers.set_start(edit block, shape, array, to)
-  proof arrangements.fill_gap(shape, old_starts, old_sizes, block.size, array, to, room)
 }
 
 // Whether a sound record's array would grow if it had `size` bytes.

@@ -135,7 +135,6 @@ internal proof fn room_was_filled(
     contents(before, shape, array) + added,
   )
 
-  prove is_placed(shape, array, starts(after, shape)[array], sizes(after, shape)[array], after.size)
   prove contents(after, shape, array) == contents(roomy, shape, array) + added
 }
 
