@@ -92,7 +92,7 @@ These hold for every shape, alignment and count. The rules about several calls a
 **Growing and shrinking**
 - A record is *intact* if every array is aligned, inside the block, and apart from the header and the other arrays. `blocks.is_intact` tests exactly that, and a Record is always intact.
 - After `blocks.resize`, `blocks.resize_into`, or a Record's `resize`, `push`, `extend`, `insert`, `remove` or `truncate`, the record is intact. The array has just the items that a list would have, and the fields and the other arrays have the bytes that they had. `init`, `new` and `clear` leave empty arrays and fields of zeros.
-- Writing through `fields` or `items` leaves the record intact, and changes no other array.
+- Writing through `blocks.fields` or `blocks.items` leaves the record intact, and changes no other array.
 - `blocks.resize` and `blocks.resize_into` fail exactly when the arrays can't fit. They then name the smallest block that would do, or say `TooLarge` if that would pass 2^32 - 1 bytes. A Record fails exactly in that last case, and otherwise gets a larger block exactly when the arrays can't fit. A call that fails changes no byte.
 - When an array grows within its block, no arrangement of the arrays in the same order would have moved fewer bytes. That counts the arrays whose offset changes. Shrinking moves none.
 - `Shape.block_size` and `Shape.finished_size` give the exact size, and refuse exactly the counts that would pass 2^32 - 1 bytes.
@@ -103,7 +103,7 @@ These hold for every shape, alignment and count. The rules about several calls a
 - The check of a stored record accepts exactly those whose start is aligned and whose counts fit both the bytes and the limit. Each of its arrays is aligned, and lies inside the record, after the header and the arrays before it.
 
 **Panics and memory**
-- Whatever the stored bytes are, the check never panics, and nor does any lookup in a record that it accepted. `Finished.each` comes to an end without a panic, if your closure does.
+- Whatever the stored bytes are, the check never panics, and nor does any lookup in a record that it accepted. `Finished.each` comes to an end without a panic, which is proved with a closure that does nothing.
 - `blocks.resize`, `blocks.resize_into`, `finished.squeeze`, and a Record's lookups, changes and `finish` never panic, apart from the mistakes that are checked at run time.
 - `blocks.resize`, `blocks.resize_into` and `finished.squeeze` never allocate.
 
