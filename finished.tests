@@ -94,3 +94,12 @@ test "a squeezed record keeps large alignments, and can only start at a multiple
   expect shape.items.size.all_below(array => items(record, shape, array) == model.arrays[array])
   expect record_at(stored, shape, align / 2) fails :misaligned
 }
+
+test "stray bytes between the fields and the counts don't reach a squeezed record" {
+  var block = [u8(0); 28], stored = [u8(0xee); 16]
+  blocks.init(edit block, node)
+  block[..4].copy_from("op!!")
+  expect blocks.is_intact(block, node)
+  expect squeeze(block, edit stored, node) == 16
+  expect stored[..4] == "op\0\0"
+}
