@@ -177,9 +177,18 @@ internal spec fn squeezed(block: [u8], shape: Shape) -> [u8] {
   squeezed_before(block, shape, shape.items.size)
 }
 
+// The fields, and then the counts after as few zeros as will align them.
+internal spec fn squeezed_header(block: [u8], shape: Shape) -> [u8] {
+  if block.size < shape.counts_end() { return [] }
+  counts_start = rounded_up(shape.fields_size, 4)
+  block[..shape.fields_size]
+    + repeated_byte(0, counts_start - shape.fields_size)
+    + block[counts_start..shape.counts_end()]
+}
+
 // The header and the first few arrays, each after as few zeros as will align it.
 internal spec fn squeezed_before(block: [u8], shape: Shape, arrays: Int) -> [u8] {
-  if not 0 < arrays <= shape.items.size { return block[..min(shape.counts_end(), block.size)] }
+  if not 0 < arrays <= shape.items.size { return squeezed_header(block, shape) }
   before = squeezed_before(block, shape, arrays - 1)
   bytes = headers.contents(block, shape, arrays - 1)
   if bytes.size == 0 { return before }

@@ -126,6 +126,24 @@ pub fn look_up_in_record<L: Layout>(record: Record<L>, array: L, at: Size, edit 
   record.finish(edit bytes)
 }
 
+// Nothing but the fields and the items reaches a finished record, so equal records have equal
+// bytes, whatever else is in their blocks and however those are arranged.
+pub proof fn equal_records_squeeze_alike(a: [u8], b: [u8], shape: Shape) {
+  require blocks.is_intact(a, shape), blocks.is_intact(b, shape)
+  require headers.same_fields(a, b, shape), headers.counts(a, shape) == headers.counts(b, shape)
+  require every array in 0..shape.items.size {
+    headers.contents(a, shape, array) == headers.contents(b, shape, array)
+  }
+
+  claim finished.squeezed(a, shape) == finished.squeezed(b, shape)
+
+  headers.counts_decide_bytes(a, b, shape)
+  prove finished.squeezed_header(a, shape) == finished.squeezed_header(b, shape)
+  prove every arrays in 0..shape.items.size + 1 {
+    finished.squeezed_before(a, shape, arrays) == finished.squeezed_before(b, shape, arrays)
+  }
+}
+
 // A squeezed record is accepted, and reads back as it was written, whatever is stored around it.
 pub fn squeeze_then_read(
   block: [u8],

@@ -1,11 +1,12 @@
 // Lemmas about reading and writing headers.
 part of headers
 
-// Two records that begin with the same fields and counts take the same room.
+// Two records whose counts have the same bytes take the same room.
 internal proof fn counts_decide_sizes(a: [u8], b: [u8], shape: Shape, offset: Int) {
   spec end = rounded_up(shape.fields_size, 4) + 4 * shape.items.size
 
-  require end <= a.size, end <= b.size, a[..end] == b[..end]
+  require end <= a.size, end <= b.size
+  require every at in rounded_up(shape.fields_size, 4)..end { a[at] == b[at] }
 
   claim every array in 0..shape.items.size {
     stated_count(a, shape, array) == stated_count(b, shape, array)
@@ -14,6 +15,24 @@ internal proof fn counts_decide_sizes(a: [u8], b: [u8], shape: Shape, offset: In
   claim every stop in 0..shape.items.size + 1 {
     tight_end(a, shape, offset, 0, stop) == tight_end(b, shape, offset, 0, stop)
   }
+}
+
+// A count can only be written in one way.
+internal proof fn counts_decide_bytes(a: [u8], b: [u8], shape: Shape) {
+  spec first = rounded_up(shape.fields_size, 4)
+
+  require shape.counts_end() <= min(a.size, b.size), counts(a, shape) == counts(b, shape)
+
+  claim every at in first..shape.counts_end() { a[at] == b[at] } by {
+    array = (at - first) / 4
+    prove counts(a, shape)[array] == counts(b, shape)[array]
+    word_decides_bytes(a, b, first + 4 * array)
+  }
+}
+
+proof fn word_decides_bytes(a: [u8], b: [u8], at: Int) {
+  require 0 <= at <= min(a.size, b.size) - 4, word_at(a, at) == word_at(b, at)
+  claim every byte in at..at + 4 { a[byte] == b[byte] }
 }
 
 internal proof fn same_header(a: [u8], b: [u8], shape: Shape) {
