@@ -54,6 +54,7 @@ pub inline fn squeeze(block: [u8], edit target: [u8], shape: Shape) -> Size fail
 
   var end = shape.finished_header_size()
   target[..end].copy_from(block[..end])
+  target[shape.fields_size..shape.counts_offset()].fill(0)
   for array, item in shape.items {
     invariant end == stated_end(block, shape, array) <= size and target.size == old target.size
     invariant target[..end] == squeezed_before(block, shape, array)

@@ -245,6 +245,7 @@ pub fn Record.finish(self, edit bytes: List<u8>) -> ignorable Size {
   start = shapes.align_up(bytes.size, L.shape.align)
   bytes.grow_to(start, 0)
   bytes.extend(@block[..L.shape.finished_header_size()])
+  bytes[start..][L.shape.fields_size..L.shape.counts_offset()].fill(0)
   for array, item in L.shape.items {
     invariant bytes == padded + finished.squeezed_before(@block, L.shape, array)
 
