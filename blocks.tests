@@ -291,3 +291,26 @@ test "a record keeps large alignments when it moves to another block" {
     overwrite(edit block, shape, edit model, array)
   }
 }
+
+// Adds an item as a Record would, doubling the block if it has to. Returns the bytes that moved.
+fn bytes_moved_by_push(edit block: List<u8>, shape: Shape, array: Size) -> Int {
+  new_count = count(block, shape, array) + 1
+  bytes_moved_by_resize(edit block, shape, array, new_count) catch NeedsBlock(asked) {
+    var larger = List.filled(max(asked.size, 2 * block.size), u8(0))
+    resize_into(block, edit larger, shape, array, new_count)
+    moved = sizes(block, shape).sum()
+    block = larger
+    moved
+  }
+}
+
+test "two arrays that grow in turn seldom move, though six short ones come before them" {
+  shape = shape_of(List.filled(8, Kind.pointer))
+  var block = new_block(shape, 64), moved = 0
+  for array in 0..6 { resize(edit block, shape, array, 1) }
+  for step in 0..20_000 {
+    moved += bytes_moved_by_push(edit block, shape, 6 + step % 2)
+  }
+
+  expect moved / sizes(block, shape).sum() < 50
+}
