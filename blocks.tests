@@ -314,3 +314,22 @@ test "two arrays that grow in turn seldom move, though six short ones come befor
 
   expect moved / sizes(block, shape).sum() < 50
 }
+
+test "whichever arrays grow, at any steady rates, each byte moves only a few times" {
+  set_time_limit(120s)
+  var rng = random.new(each(0..40))
+  kinds = List.filled_by(2 + rng.below(15), _ => Kind.all[rng.below(Kind.all.size)])
+  var turns: List<Size> = [rng.below(kinds.size)]
+  for array in 0..kinds.size {
+    if rng.below(2) == 0 { turns.grow_by(1 + rng.below(4), array) }
+  }
+
+  shape = shape_of(kinds)
+  var block = new_block(shape, 64), moved = 0
+  for array in 0..kinds.size { moved += bytes_moved_by_push(edit block, shape, array) }
+  for step in 0..10_000 {
+    moved += bytes_moved_by_push(edit block, shape, turns[step % turns.size])
+  }
+
+  expect moved / sizes(block, shape).sum() < 20
+}
