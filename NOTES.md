@@ -19,6 +19,7 @@
 - An item's size is at least 1, and is a multiple of its alignment, which is a power of two. A shape has at least one array.
 - "Fewest bytes" is judged one change at a time, and counts whole arrays that change place. `insert` and `remove` then shift the array's later items, as a list does.
 - Shrinking moves no array, and a Record never gives its block back. When it needs a larger one, it doubles, or takes the size that's needed if that's more.
+- In a new block, each array gets spare room in proportion to its size.
 - Items that `resize` adds are zeros, and so is all the padding in and between finished records.
 - A finished record has no padding at its end. The next one is padded in front, so records of different shapes can share a list, though `each` reads only one kind.
 - Finished records have no tag or checksum. Bytes that are read with another shape, or from an aligned offset where no record starts, may be accepted and give wrong items.

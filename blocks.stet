@@ -6,7 +6,7 @@
 
 pub module
 
-import ./arrangements { is_arranged_before, is_placed, others_in, packed_end }
+import ./arrangements { is_arranged_before, is_placed, packed_end }
 import ./headers { contents, is_resized, is_sound, resized, size_with_count }
 import ./shapes { align_down, align_up, is_multiple, max_size }
 import ./slides
@@ -183,25 +183,15 @@ pub inline fn resize_into(block: [u8], edit target: [u8], shape: Shape, array: S
 
   spec wanted = headers.sizes(block, shape).with_item_at(array, new_count * shape.items[array].size)
   proof headers.size_with_count_is_packed(block, shape, array, new_count)
-  proof arrangements.split_run(shape, wanted, shape.header_end(), 0, array + 1, wanted.size)
-
-  // The other arrays that have items share half of the spare room, and this one gets the rest.
-  spare = target.size - needed
-  var others = 0
-  for other in 0..shape.items.size {
-    invariant others == others_in(wanted, array, 0, other) and others <= other
-
-    others += Int(other != array and headers.count(block, shape, other) > 0)
-  }
-
-  share = if others == 0 { 0 } else { align_down(spare / (2 * others), shape.align) }
-  prove 0 <= share * others <= spare
-  own_share = align_down(spare - share * others, shape.align)
 
   var end = shape.header_size()
   target[..end].copy_from(block[..end])
   proof headers.same_header(block, target, shape)
   headers.set_count(edit target, shape, array, u32(new_count))
+
+  // Each array gets spare room in proportion to its size, which is the best guess at how fast it
+  // grows. Room that's left in the wrong gap takes many slides to get back.
+  var spare = target.size - needed, unplaced = needed
 
   // How much further along `end` may be than if there were no room to spare.
   spec var slack = 0
@@ -210,9 +200,8 @@ pub inline fn resize_into(block: [u8], edit target: [u8], shape: Shape, array: S
     invariant headers.counts(target, shape)
       == headers.counts(block, shape).with_item_at(array, new_count)
     invariant headers.sizes(target, shape) == wanted
-    invariant slack
-      == share * others_in(wanted, array, 0, other) + if other > array { own_share } else { 0 }
-    invariant is_multiple(slack, shape.align)
+    invariant is_multiple(slack, shape.align) and spare == target.size - needed - slack >= 0
+    invariant needed - packed_end(shape, wanted, shape.header_end(), 0, other) <= unplaced <= needed
     invariant shape.header_end()
       <= end
       <= packed_end(shape, wanted, shape.header_end(), 0, other) + slack
@@ -230,15 +219,12 @@ pub inline fn resize_into(block: [u8], edit target: [u8], shape: Shape, array: S
 
     proof {
       arrangements.split_run(shape, wanted, shape.header_end(), 0, other + 1, wanted.size)
-      arrangements.others_add_up(wanted, array, 0, other + 1, wanted.size)
-      mul_monotonic(others_in(wanted, array, 0, other + 1), others, share)
       shapes.slack_adds_no_padding(
         end,
         packed_end(shape, wanted, shape.header_end(), 0, other),
         slack,
         item.align,
       )
-      shapes.multiples_add(slack, share, shape.align)
     }
 
     prove packed_end(shape, wanted, shape.header_end(), 0, other + 1) + slack <= target.size
@@ -246,12 +232,24 @@ pub inline fn resize_into(block: [u8], edit target: [u8], shape: Shape, array: S
     start = if size == 0 { 0 } else { align_up(end, item.align) }
     prove start + size <= packed_end(shape, wanted, shape.header_end(), 0, other + 1) + slack
     copy_array(block, edit target, shape, other, start)
-    if size > 0 {
-      end = start + size + if other == array { own_share } else { share }
-    }
+    if size == 0 { continue }
 
-    spec slack += if other == array { own_share } else if size > 0 { share } else { 0 }
+    share = align_down(portion(spare, size, unplaced), shape.align)
+    end = start + size + share
+    spare -= share
+    unplaced -= size
+    proof shapes.multiples_add(slack, share, shape.align)
+    spec slack += share
   }
+}
+
+// Returns spare * size / total, rounded down.
+inline fn portion(spare: Size, size: Size, total: Size) -> Size {
+  require spare <= max_size, 0 < size <= total <= max_size
+  claim result <= spare
+  claim never panics
+
+  Size(u64(spare) * u64(size) / u64(total))
 }
 
 // Copies an array to `start` in the target, whose header already has its count.
