@@ -50,7 +50,7 @@ demo/main.stet is a longer example.
 Items are bytes, since Stet can't borrow bytes as another type. Alignment is measured from the start of the block, or of the list of finished records. If you need aligned addresses, put those bytes at a multiple of the shape's `align`.
 
 ## In your own memory
-The modules `blocks` and `finished` do the same on any slice, with a shape that may be made at run time. Where a Record would allocate, they ask you.
+The modules `blocks` and `finished` do the same on any slice of up to 2^32 - 1 bytes, with a shape that may be made at run time. Where a Record would allocate, they ask you.
 
 ```stet
 import local/trailing/blocks { Item, NeedsBlock, Shape }
@@ -63,14 +63,14 @@ fn main() {
   blocks.resize(edit block, shape, 1, 2)
 
   blocks.resize(edit block, shape, 0, 1) catch NeedsBlock(asked) {
-    var larger = List.filled(asked.size, u8(0))
+    var larger = List.filled(blocks.larger_block_size(block.size, asked.size), u8(0))
     blocks.resize_into(block, edit larger, shape, 0, 1)
     block = larger
   }
 
   var stored = [u8(0); 64]
   size = finished.squeeze(block, edit stored, shape)
-  Console.print("{block.size} bytes open, {size} finished")  // 64 bytes open, 48 finished
+  Console.print("{block.size} bytes open, {size} finished")  // 96 bytes open, 48 finished
 }
 ```
 
@@ -93,7 +93,7 @@ These hold for every shape, alignment and count. The rules about several calls a
 - A record is *intact* if every array is aligned, inside the block, and apart from the header and the other arrays. `blocks.is_intact` tests exactly that, and a Record is always intact.
 - After `blocks.resize`, `blocks.resize_into`, or a Record's `resize`, `push`, `extend`, `insert`, `remove` or `truncate`, the record is intact. The array has just the items that a list would have, and the fields and the other arrays have the bytes that they had. `init`, `new` and `clear` leave empty arrays and fields of zeros.
 - Writing through `blocks.fields` or `blocks.items` leaves the record intact, and changes no other array.
-- `blocks.resize` and `blocks.resize_into` fail exactly when the arrays can't fit. They then name the smallest block that would do, or say `TooLarge` if that would pass 2^32 - 1 bytes. A Record fails exactly in that last case, and otherwise gets a larger block exactly when the arrays can't fit. A call that fails changes no byte.
+- `blocks.resize` and `blocks.resize_into` fail exactly when the arrays can't fit. They then name the smallest block that would do, or say `TooLarge` if that would pass 2^32 - 1 bytes. A Record fails exactly in that last case, and otherwise gets a larger block exactly when the arrays can't fit. That block is twice as large, up to the limit, or as large as the record needs if that's more. A call that fails changes no byte.
 - When an array grows within its block, no arrangement of the arrays in the same order would have moved fewer bytes. That counts the arrays whose offset changes. Shrinking moves none.
 - `Shape.block_size` and `Shape.finished_size` give the exact size, and refuse exactly the counts that would pass 2^32 - 1 bytes.
 
@@ -115,9 +115,9 @@ These hold for every shape, alignment and count. The rules about several calls a
 ## What's only tested
 - That `Finished.each` visits every record once and in order, and stops at the first failure.
 - Which of the three reasons a `Malformed` gives.
-- How the spare room is shared out, so that arrays that grow in turn seldom move, and that a Record's block doubles.
+- How the spare room is shared out, so that arrays that grow in turn seldom move.
 
 The tests also compare records with a plain list for each array, over generated shapes and steps, and each slide with a search of every arrangement. Other tests use alignments of up to 4096. test/largest.stet fills a record to 2^32 - 1 bytes, and sees that each way of growing it is refused.
 
 ## What's checked at run time
-A caller's mistakes panic, such as an item of the wrong size, or a position or an `index` that's out of range. `blocks.resize`, `blocks.resize_into` and `finished.squeeze` check in the same way that the header they're given is intact. That takes a step for each array, however many items it has, so the compiler's `slow-guard` warning on those calls is safe to allow.
+A caller's mistakes panic, such as an item of the wrong size, a block or a `room` that's over the limit, or a position or an `index` that's out of range. `blocks.resize`, `blocks.resize_into` and `finished.squeeze` check in the same way that the header they're given is intact. That takes a step for each array, however many items it has, so the compiler's `slow-guard` warning on those calls is safe to allow.

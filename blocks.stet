@@ -2,7 +2,8 @@
 // here allocates. A block is any slice of bytes, such as a buffer on the stack or part of an arena.
 //
 // Begin with `init`, and give every later call the same shape. Arrays are numbered from 0, in the
-// order of the shape's items. Offsets and alignments are measured from the start of the block.
+// order of the shape's items. Offsets and alignments are measured from the start of the block,
+// which can have at most 2^32 - 1 bytes.
 
 pub module
 
@@ -160,6 +161,13 @@ internal inline fn try_resize(edit block: [u8], shape: Shape, array: Size, new_c
     repeated_byte(0, size - old_size),
   )
   true
+}
+
+// Returns a good size for the block that replaces one of `present` bytes, after NeedsBlock has
+// asked for `needed`. A block of just that size would be full again at once. Doubling keeps the
+// total cost of all the copies in proportion to the final size.
+pub fn larger_block_size(present: Size, needed: Size) -> Size {
+  max(needed, min(2 * present, max_size))
 }
 
 // Does what `resize` does, while it moves the record to another block, such as the larger one that

@@ -296,7 +296,7 @@ test "a record keeps large alignments when it moves to another block" {
 fn bytes_moved_by_push(edit block: List<u8>, shape: Shape, array: Size) -> Int {
   new_count = count(block, shape, array) + 1
   bytes_moved_by_resize(edit block, shape, array, new_count) catch NeedsBlock(asked) {
-    var larger = List.filled(max(asked.size, 2 * block.size), u8(0))
+    var larger = List.filled(larger_block_size(block.size, asked.size), u8(0))
     resize_into(block, edit larger, shape, array, new_count)
     moved = sizes(block, shape).sum()
     block = larger

@@ -83,26 +83,22 @@ pub fn Record.resize(edit self, array: L, new_count: Int) fails TooLarge {
 }
 
 fn Record.resize_in_larger_block(edit self, array: Size, new_count: Int) fails TooLarge {
-  claim fails == (headers.size_with_count(old @block, L.shape, array, new_count) > max_size)
+  spec exact = headers.size_with_count(old @block, L.shape, array, new_count)
+  claim fails == (exact > max_size)
   claim if fails {
     @block == old @block
   } else {
     headers.is_resized(old @block, @block, L.shape, array, new_count)
-      and @block.size >= headers.size_with_count(old @block, L.shape, array, new_count)
+      and is_doubled(old @block.size, @block.size, exact)
   }
 
   needed = blocks.needed_size(@block, L.shape, array, new_count)
-  var larger = List.filled(larger_block_size(@block.size, needed), u8(0))
+  var larger = List.filled(blocks.larger_block_size(@block.size, needed), u8(0))
   blocks.resize_into(@block, edit larger, L.shape, array, new_count) catch blocks.NeedsBlock(_) {
     panic("the new block is as large as the record needs")
   }
 
   @block = larger
-}
-
-// Doubling keeps the total cost of all the copies in proportion to the final size.
-fn larger_block_size(present: Size, needed: Size) -> Size {
-  max(needed, min(2 * present, max_size))
 }
 
 // Adds an item, given as its bytes, to the end of an array.
@@ -362,7 +358,12 @@ internal spec fn Record.took_room_for(
   needed = headers.size_with_count(before.block, L.shape, array.index(), count)
   if needed > max_size { return was_refused and @block == before.block }
   if was_refused { return false }
-  if needed > before.block.size { return @block.size > before.block.size }
+  if needed > before.block.size { return is_doubled(before.block.size, @block.size, needed) }
   @block.size == before.block.size
     and headers.moved_least(before.block, @block, L.shape, array.index(), count)
+}
+
+// Whether a block has doubled, unless that would be too small for the record or too large for any.
+spec fn is_doubled(before: Int, after: Int, needed: Int) -> Bool {
+  after == if 2 * before < needed { needed } else { min(2 * before, 0xffff_ffff) }
 }

@@ -36,7 +36,7 @@ test "a record fills its block to the last byte, and then doubles it" {
 }
 
 test "a block doesn't double past the largest size" {
-  expect larger_block_size(3 << 30, (3 << 30) + 1) == max_size
+  expect blocks.larger_block_size(3 << 30, (3 << 30) + 1) == max_size
 }
 
 test "items are added and removed as in a list" {
