@@ -104,7 +104,7 @@ These hold for every shape, alignment and count. The rules about several calls a
 
 **Panics and memory**
 - Whatever the stored bytes are, the check never panics, and nor does any lookup in a record that it accepted. `Finished.each` comes to an end without a panic, which is proved with a closure that does nothing.
-- `blocks.resize`, `blocks.resize_into`, `finished.squeeze`, and a Record's lookups, changes and `finish` never panic, apart from the mistakes that are checked at run time.
+- A Shape's `new`, `block_size` and `finished_size`, `blocks.init`, `blocks.resize`, `blocks.resize_into`, `finished.squeeze`, and a Record's `new`, lookups, changes and `finish` never panic, apart from the mistakes that are checked at run time.
 - `blocks.resize`, `blocks.resize_into` and `finished.squeeze` never allocate.
 
 **Where the proofs stop**

@@ -29,6 +29,7 @@ pub inline fn init(edit block: [u8], shape: Shape) fails NeedsBlock {
   claim fails == (block.size < shape.header_end())
   claim if succeeds { headers.is_blank(block, shape) } else { block == old block }
   claim if fails NeedsBlock(asked) { asked.size == shape.header_end() }
+  claim never panics
 
   if block.size < shape.header_size() { fail NeedsBlock { size: shape.header_size() } }
   block[..shape.header_size()].fill(0)

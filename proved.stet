@@ -84,7 +84,7 @@ pub fn overwrite_fields(edit block: [u8], shape: Shape, fields: [u8]) {
 }
 
 pub type Change =
-  | resize(Size)
+  | resize(Int)
   | push(List<u8>)
   | extend(List<u8>)
   | insert(Size, List<u8>)
@@ -92,15 +92,15 @@ pub type Change =
   | truncate(Size)
   | clear
 
-// No change to a Record panics, unless it has items of the wrong size or a position that's out of
-// range.
+// No change to a Record panics, unless it has a negative count, items of the wrong size or a
+// position that's out of range.
 pub fn change_anything<L: Layout>(edit record: Record<L>, array: L, change: Change) fails TooLarge {
   require array.index() < L.shape.items.size
   claim never panics
 
   (size, count) = (L.shape.items[array.index()].size, record.count(array))
   match change {
-    :resize(new_count) => record.resize(array, new_count)
+    :resize(new_count) => if new_count >= 0 { record.resize(array, new_count) }
     :push(item) => if item.size == size { record.push(array, item) }
     :extend(items) => if items.size % size == 0 { record.extend(array, items) }
     :insert(at, items) => if at <= count and items.size % size == 0 {

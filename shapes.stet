@@ -43,6 +43,7 @@ pub fn Shape.new(items: [Item], fields_size: u32 = 0, fields_align: u32 = 1) -> 
   claim result.items == items and result.fields_size == fields_size
   claim result.align % fields_align == 0
   claim result.align == max(fields_align, 4) or items.any(item => item.align == result.align)
+  claim never panics
 
   var align = max(fields_align, word_size)
   for done, item in items {
@@ -84,6 +85,7 @@ pub fn Shape.block_size(self, counts: [Int]) -> Size fails TooLarge {
   spec exact =
     exact_size(rounded_up(@fields_size, 4) + 8 * counts.size, @items, counts, counts.size)
   claim if exact > 0xffff_ffff { fails } else { succeeds and result == exact }
+  claim never panics
 
   tight_size(@header_size(), @items, counts)
 }
@@ -94,6 +96,7 @@ pub fn Shape.finished_size(self, counts: [Int]) -> Size fails TooLarge {
   spec exact =
     exact_size(rounded_up(@fields_size, 4) + 4 * counts.size, @items, counts, counts.size)
   claim if exact > 0xffff_ffff { fails } else { succeeds and result == exact }
+  claim never panics
 
   tight_size(@finished_header_size(), @items, counts)
 }

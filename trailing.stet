@@ -38,6 +38,7 @@ pub type Record<L: Layout> { block: List<u8> }
 pub fn Record.new(room: Size = 64) -> Record<L> {
   require L.shape.header_size() + room <= max_size
   claim headers.is_blank(result.block, L.shape) and result.block.size == L.shape.header_end() + room
+  claim never panics
 
   // A header of zeros is what `blocks.init` would write.
   block = List.filled(L.shape.header_size() + room, u8(0))
