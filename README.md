@@ -93,6 +93,7 @@ These hold for every shape, alignment and count. The rules about several calls a
 - A record is *intact* if every array is aligned, inside the block, and apart from the header and the other arrays. `blocks.is_intact` tests exactly that, and a Record is always intact.
 - After `blocks.resize`, `blocks.resize_into`, or a Record's `resize`, `push`, `extend`, `insert`, `remove` or `truncate`, the record is intact. The array has just the items that a list would have, and the fields and the other arrays have the bytes that they had. `init`, `new` and `clear` leave empty arrays and fields of zeros.
 - Writing through `blocks.fields` or `blocks.items` leaves the record intact, and changes no other array.
+- A block that you lengthen where it is, within the limit, holds the same record and needs the same room.
 - `blocks.resize` and `blocks.resize_into` fail exactly when the arrays can't fit. They then name the smallest block that would do, or say `TooLarge` if that would pass 2^32 - 1 bytes. A Record fails exactly in that last case, and otherwise gets a larger block exactly when the arrays can't fit. That block is twice as large, up to the limit, or as large as the record needs if that's more. A call that fails changes no byte.
 - When an array grows within its block, no arrangement of the arrays in the same order would have moved fewer bytes. That counts the arrays whose offset changes. Shrinking moves none.
 - `Shape.block_size` and `Shape.finished_size` give the exact size, and refuse exactly the counts that would pass 2^32 - 1 bytes.

@@ -76,11 +76,29 @@ pub fn overwrite(edit block: [u8], shape: Shape, array: Size, items: [u8]) {
 pub fn overwrite_fields(edit block: [u8], shape: Shape, fields: [u8]) {
   require blocks.is_intact(block, shape)
   claim blocks.is_intact(block, shape) and headers.same_counts(old block, block, shape)
+  claim block[..shape.fields_size] == fields
   claim every array in 0..shape.items.size {
     headers.contents(block, shape, array) == headers.contents(old block, shape, array)
   }
 
   blocks.fields(edit block, shape).copy_from(fields)
+}
+
+// A block that's lengthened where it is, with any bytes, still holds the same record and needs the
+// same room. So after NeedsBlock, `resize` succeeds once the block has the size that it asked for.
+pub proof fn lengthen(block: [u8], longer: [u8], shape: Shape, array: Size, new_count: Int) {
+  require array < shape.items.size, new_count >= 0, blocks.is_intact(block, shape)
+  require block.is_prefix_of(longer), longer.size <= shapes.max_size
+
+  claim blocks.is_intact(longer, shape) and headers.same_fields(block, longer, shape)
+  claim headers.same_counts(block, longer, shape)
+  claim headers.contents(longer, shape, array) == headers.contents(block, shape, array)
+  claim headers.size_with_count(longer, shape, array, new_count)
+    == headers.size_with_count(block, shape, array, new_count)
+
+  headers.same_header(block, longer, shape)
+  headers.size_with_count_is_packed(block, shape, array, new_count)
+  headers.size_with_count_is_packed(longer, shape, array, new_count)
 }
 
 pub type Change =
