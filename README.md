@@ -101,7 +101,7 @@ These hold for every shape, alignment and count. The rules about several calls a
 **Finished records**
 - `finished.squeeze` and `Record.finish` write the same bytes: the fields, and then the counts and each array, each after as few zeros as will align it. So equal records have equal bytes, whatever else is in their blocks. They change no byte around those, except that `finish` first pads the list with zeros. `squeeze` fails exactly when its target is too small, and then changes nothing.
 - What they write is accepted, and reads back with the same fields, counts and items, whatever is stored around it. For `squeeze`, you have to choose an aligned start.
-- The check of a stored record accepts exactly those whose start is aligned and whose counts fit both the bytes and the limit. Each of its arrays is aligned, and lies inside the record, after the header and the arrays before it.
+- The check of a stored record accepts exactly those whose start is aligned and whose counts fit both the bytes and the limit, and the reason that it gives for refusing one is true. Each array of an accepted record is aligned, and lies inside the record, after the header and the arrays before it.
 
 **Panics and memory**
 - Whatever the stored bytes are, the check never panics, and nor does any lookup in a record that it accepted. `Finished.each` comes to an end without a panic, which is proved with a closure that does nothing.
@@ -115,7 +115,7 @@ These hold for every shape, alignment and count. The rules about several calls a
 
 ## What's only tested
 - That `Finished.each` visits every record once and in order, and stops at the first failure.
-- Which of the three reasons a `Malformed` gives.
+- Which reason a `Malformed` gives when more than one is true.
 - How the spare room is shared out, so that arrays that grow in turn seldom move.
 
 The tests also compare records with a plain list for each array, over generated shapes and steps, and each slide with a search of every arrangement. Other tests use alignments of up to 4096. test/largest.stet fills a record to 2^32 - 1 bytes, and sees that each way of growing it is refused.

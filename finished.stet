@@ -82,6 +82,7 @@ pub inline fn record_at(bytes: [u8], shape: Shape, start: Size) -> edit [u8] fai
 inline fn size_at(bytes: [u8], shape: Shape, start: Size) -> Size fails Malformed {
   claim never panics
   claim succeeds == holds_record(bytes, shape, start)
+  claim if fails Malformed(reason) { is_true_of(reason, bytes, shape, start) }
   claim if succeeds { result == stated_size(bytes[start..], shape) }
   claim if succeeds { is_whole(bytes[start..start + result], shape) }
 
@@ -156,6 +157,16 @@ internal spec fn holds_record(bytes: [u8], shape: Shape, start: Size) -> Bool {
   start % shape.align == 0
     and start <= bytes.size
     and stated_size(bytes[start..], shape) <= min(bytes.size - start, max_size)
+}
+
+// Whether a reason for refusing a record is true of it. More than one may be.
+internal spec fn is_true_of(reason: Malformed, bytes: [u8], shape: Shape, start: Size) -> Bool {
+  match reason {
+    :misaligned => start % shape.align != 0
+    :too_large =>
+      start + shape.counts_end() <= bytes.size and stated_size(bytes[start..], shape) > max_size
+    :cut_short => start > bytes.size or start + stated_size(bytes[start..], shape) > bytes.size
+  }
 }
 
 // Whether these bytes are one finished record, and nothing more.

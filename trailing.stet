@@ -268,6 +268,7 @@ pub type Finished<L: Layout> { pub readonly bytes: [u8], pub readonly start: Siz
 pub inline fn Finished.at(bytes: [u8], start: Size) -> Finished<L> fails Malformed {
   claim never panics
   claim succeeds == finished.holds_record(bytes, L.shape, start)
+  claim if fails Malformed(reason) { finished.is_true_of(reason, bytes, L.shape, start) }
   claim if succeeds {
     result.start == start
       and result.bytes == bytes[start..][..finished.stated_size(bytes[start..], L.shape)]
