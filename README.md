@@ -102,6 +102,7 @@ These hold for every shape, alignment and count. The rules about several calls a
 - `finished.squeeze` and `Record.finish` write the same bytes: the fields, and then the counts and each array, each after as few zeros as will align it. So equal records have equal bytes, whatever else is in their blocks. They change no byte around those, except that `finish` first pads the list with zeros. `squeeze` fails exactly when its target is too small, and then changes nothing.
 - What they write is accepted, and reads back with the same fields, counts and items, whatever is stored around it. For `squeeze`, you have to choose an aligned start.
 - The check of a stored record accepts exactly those whose start is aligned and whose counts fit both the bytes and the limit, and the reason that it gives for refusing one is true. Each array of an accepted record is aligned, and lies inside the record, after the header and the arrays before it.
+- `Finished.each` visits the record at 0, and then the one at the next aligned offset after each, once and in order. It succeeds when that offset is at or past the end of the bytes, and fails where the check does. That's proved with a closure that watches the order.
 
 **Panics and memory**
 - Whatever the stored bytes are, the check never panics, and nor does any lookup in a record that it accepted. `Finished.each` comes to an end without a panic, which is proved with a closure that does nothing.
@@ -114,7 +115,7 @@ These hold for every shape, alignment and count. The rules about several calls a
 - If your program has claims that depend on a Record, its release proves the package's claims that they need again, for your Layout. That took a few seconds for a program like the demo.
 
 ## What's only tested
-- That `Finished.each` visits every record once and in order, and stops at the first failure.
+- That `Finished.each` stops when your closure fails.
 - Which reason a `Malformed` gives when more than one is true.
 - How the spare room is shared out, so that arrays that grow in turn seldom move.
 

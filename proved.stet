@@ -259,3 +259,27 @@ pub fn walk_anything<L: Layout>(bytes: [u8]) fails Malformed {
 
   Finished<L>.each(bytes, _ => {})
 }
+
+// Walking visits the record at 0 and then each one after it, once and in order. It only succeeds if
+// it gets to the end of the bytes, and only fails where there's no record.
+pub fn walk_in_order<L: Layout>(bytes: [u8]) -> Bool {
+  claim result
+
+  var next = 0, is_in_order = true
+  Finished<L>.each(bytes, record => {
+    invariant is_in_order
+
+    is_in_order =
+      is_in_order and record.start == next and record.bytes == Finished<L>.at(bytes, next).bytes
+    next = shapes.align_up(next + record.bytes.size, L.shape.align)
+  }) catch _ {
+    return is_in_order and next < bytes.size and not is_record<L>(bytes, next)
+  }
+
+  is_in_order and next >= bytes.size
+}
+
+fn is_record<L: Layout>(bytes: [u8], start: Size) -> Bool {
+  _ = Finished<L>.at(bytes, start) catch _ { return false }
+  true
+}
