@@ -223,6 +223,13 @@ test "each stops at a record that's cut short, or when its closure fails" {
   }) fails Found { start: 32 }
 }
 
+test "each doesn't look at the padding between records, even if the bytes end there" {
+  var bytes = stored_notes(["a", "b"]), visits = 0
+  bytes[21..32].fill(0xee)
+  Finished<Part>.each(bytes[..each(21..=32)], _ => { visits += 1 })
+  expect visits == 1
+}
+
 // Small counts make records that are accepted, and large ones make records that aren't.
 test "any header is either refused, or describes arrays inside the bytes" (
   counts: [u32; 4],
