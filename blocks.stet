@@ -247,7 +247,6 @@ pub inline fn resize_into(block: [u8], edit target: [u8], shape: Shape, array: S
     end = start + size + share
     spare -= share
     unplaced -= size
-    proof shapes.multiples_add(slack, share, shape.align)
     spec slack += share
   }
 }

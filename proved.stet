@@ -97,6 +97,8 @@ pub proof fn lengthen(block: [u8], longer: [u8], shape: Shape, array: Size, new_
     == headers.size_with_count(block, shape, array, new_count)
 
   headers.same_header(block, longer, shape)
+
+  // The room that each one needs depends only on the sizes of its arrays.
   headers.size_with_count_is_packed(block, shape, array, new_count)
   headers.size_with_count_is_packed(longer, shape, array, new_count)
 }
@@ -156,10 +158,6 @@ pub proof fn equal_records_squeeze_alike(a: [u8], b: [u8], shape: Shape) {
   claim finished.squeezed(a, shape) == finished.squeezed(b, shape)
 
   headers.counts_decide_bytes(a, b, shape)
-  prove finished.squeezed_header(a, shape) == finished.squeezed_header(b, shape)
-  prove every arrays in 0..shape.items.size + 1 {
-    finished.squeezed_before(a, shape, arrays) == finished.squeezed_before(b, shape, arrays)
-  }
 }
 
 // A squeezed record is accepted, and reads back as it was written, whatever is stored around it.
@@ -267,8 +265,6 @@ pub fn walk_in_order<L: Layout>(bytes: [u8]) -> Bool {
 
   var next = 0, is_in_order = true
   Finished<L>.each(bytes, record => {
-    invariant is_in_order
-
     is_in_order =
       is_in_order and record.start == next and record.bytes == Finished<L>.at(bytes, next).bytes
     next = shapes.align_up(next + record.bytes.size, L.shape.align)

@@ -26,13 +26,7 @@ internal proof fn counts_decide_bytes(a: [u8], b: [u8], shape: Shape) {
   claim every at in first..shape.counts_end() { a[at] == b[at] } by {
     array = (at - first) / 4
     prove counts(a, shape)[array] == counts(b, shape)[array]
-    word_decides_bytes(a, b, first + 4 * array)
   }
-}
-
-proof fn word_decides_bytes(a: [u8], b: [u8], at: Int) {
-  require 0 <= at <= min(a.size, b.size) - 4, word_at(a, at) == word_at(b, at)
-  claim every byte in at..at + 4 { a[byte] == b[byte] }
 }
 
 internal proof fn same_header(a: [u8], b: [u8], shape: Shape) {
@@ -153,8 +147,6 @@ internal proof fn room_was_filled(
     new_count,
     contents(before, shape, array) + added,
   )
-
-  prove contents(after, shape, array) == contents(roomy, shape, array) + added
 }
 
 // A caller may write anything in the fields and the arrays. The functions that lend them can't have
