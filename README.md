@@ -79,12 +79,12 @@ bench/main.stet compares it with a list for each array. To run it: `stet build b
 
 | Building and then reading | Lists | Open records | Finished records |
 |-|-:|-:|-:|
-| A million nodes of 1 to 8 items, an array at a time | 132 ms | 135 ms | 117 ms |
-| The same, in random order | 154 ms | 160 ms | 154 ms |
-| One node of ten million items, in random order | 99 ms | 137 ms | 167 ms |
-| One node of nine million items, last array first | 23 ms | 97 ms | 163 ms |
+| A million nodes of 1 to 8 items, an array at a time | 102 ms | 117 ms | 74 ms |
+| The same, in random order | 109 ms | 133 ms | 93 ms |
+| One node of ten million items, in random order | 61 ms | 89 ms | 95 ms |
+| One node of nine million items, last array first | 11 ms | 37 ms | 93 ms |
 
-So on small nodes it saves allocations and not much time: an open record is one allocation, and a finished one costs 4 bytes for each array, plus padding. Huge arrays are slower than lists, because a block has to be filled completely before it's replaced, which takes several slides.
+So on small nodes it saves allocations and not much time: an open record is one allocation, and a finished one costs 4 bytes for each array, plus padding. Huge arrays are slower than lists, because a block has to be filled completely before it's replaced, which takes several slides. That cost rises steeply with the number of arrays, if they're huge and are filled one after another. NOTES.md has figures.
 
 ## What's proved
 These hold for every shape, alignment and count. The rules about several calls are in proved.stet.
@@ -117,7 +117,7 @@ These hold for every shape, alignment and count. The rules about several calls a
 ## What's only tested
 - That `Finished.each` stops when your closure fails.
 - Which reason a `Malformed` gives when more than one is true.
-- How the spare room is shared out, so that arrays that grow in turn seldom move.
+- How the spare room is shared out, so that arrays that grow at steady rates seldom move. The tests have up to 16 arrays.
 
 The tests also compare records with a plain list for each array, over generated shapes and steps, and each slide with a search of every arrangement. Other tests use alignments of up to 4096. test/largest.stet fills a record to 2^32 - 1 bytes, and sees that each way of growing it is refused.
 
