@@ -1,13 +1,7 @@
 # Notes
 
 ## Open questions
-- **May a header hold more than counts?** Counts alone can't say where the spare room lies. So the header of a record that can still grow also holds the number of bytes that come before each array. A finished record's header has only the counts.
-- **How large may a record be?** SPEC.md gives no width for the size calculation. Counts and offsets have 32 bits, to keep the header small, so a record has at most 2^32 - 1 bytes.
-- **May arrays change places to fit?** They don't. "Cannot fit" and "as little moving as it can" both mean with the arrays in the order that they were declared.
-- **Is "as little moving as it can" about one change, or a whole run of them?** It's taken as one change. With many arrays, that and filling a block before it's replaced make the total grow faster than the record, when the arrays that grow aren't the ones that are large. Filling them one after another to 1.6 million bytes moves each byte up to about 30 times with 4 arrays, 80 with 8 and 500 with 16. The alternative is to move more arrays at once, or to replace a block that's nearly full, which rules 4 and 3 forbid.
-- **Must an array's address be aligned, or only its offset?** Only its offset is. A Record's block comes from the allocator, and its user can't place it, so an array that's aligned to 4096 usually has an address that isn't. That matters to a host or a device that's given the address. For those, use `blocks` on aligned memory. The alternative is to refuse large alignments in a Record.
-- **Should `each` refuse bytes that end in the padding after a record?** It accepts them, since a caller of `squeeze` may well round its length up. So a list that's cut there loses its later records with no failure, as does one that's cut right at a record's end. With small records and a large alignment, that's most places. Refusing would catch the first kind of cut, and only a stored length would catch both.
-- **Should a Layout be refused if two of its values have the same `index`?** It isn't, and they're then two names for one array, so growing either grows both. The package can't list a Layout's values to check. The alternative is a claim on `index`, which every user would have to prove.
+- **Should a saved store say which kind of record it holds?** It doesn't, just as a finished record has no tag. Loaded as another kind, it's refused unless its bytes also make a valid store of that kind, whose items may then be wrong. The alternative is to save the shape too, which would still confuse two kinds that share one.
 
 ## What must always hold
 1. Every array is aligned, lies inside its block, and overlaps neither the header nor another array.
@@ -17,14 +11,38 @@
 5. A count that would overflow the size calculation is refused, and a refused change leaves every byte as it was.
 6. A finished record has no spare room, and reads back as I wrote it, whatever is stored around it. Equal records have equal bytes.
 7. Damaged bytes never make a reader of finished records crash or read outside them.
+8. Reopening a finished record and finishing it again gives the same fields and items.
+9. Until I delete it, a number names the record that I last put there, aligned and in its place in the order, through any other change, compacting, saving and loading. No number is given twice.
+10. A refused call leaves the store and the open record as they were.
+11. Only compacting changes other records' offsets, and it leaves exactly the bytes that finishing each record in order onto an empty list would give.
+12. Stores with the same records, numbers, order and next number save the same bytes.
+13. Whatever the bytes are, loading never crashes, takes time and memory in proportion to their length, and gives only a store that keeps these rules. It refuses bytes that are cut short, have anything after their end, or contradict themselves.
 
 ## Other rules
+**Records**
+- An open record's header holds each array's start as well as its count. A finished record's has only the counts.
+- Counts and offsets in a header have 32 bits, so a record has at most 2^32 - 1 bytes.
+- Arrays never change places. "Cannot fit" and "as little moving as it can" both mean with the arrays in the order that they were declared.
+- Only an array's offset is aligned, and not its address. For aligned addresses, use `blocks` on aligned memory.
+- Two values of a Layout with the same `index` aren't refused. They're two names for one array.
 - An empty array takes no room and no padding, and its offset is 0.
 - An item's size is at least 1, and is a multiple of its alignment, which is a power of two. A shape has at least one array.
 - "Fewest bytes" is judged one change at a time, and counts whole arrays that change place. `insert` and `remove` then shift the array's later items, as a list does.
+- So over a whole run, the moving can grow faster than the record. Filling arrays one after another to 1.6 million bytes moves each byte up to about 30 times with 4 arrays, 80 with 8 and 500 with 16.
 - Shrinking moves no array, and a Record never gives its block back. When it needs a larger one, it doubles, or takes the size that's needed if that's more.
-- In a new block, each array gets spare room in proportion to its size.
+- In a new block, and in any block after reopening, each array gets spare room in proportion to its size.
+
+**Finished records**
 - Items that `resize` adds are zeros, and so is all the padding in and between finished records.
 - A finished record has no padding at its end. The next one is padded in front, so records of different shapes can share a list, though `each` reads only one kind.
+- `each` accepts a list that's cut at a record's end or in the padding after it, and the later records are lost with no failure. To have cuts noticed, save a store.
 - Finished records have no tag or checksum. Bytes that are read with another shape, or from an aligned offset where no record starts, may be accepted and give wrong items.
-- The lookups in `finished` are for bytes that `record_at` returned. On any others they may panic.
+- The lookups in `finished`, and its `reopen`, are for bytes that `record_at` returned. On any others they may panic.
+
+**Stores**
+- A store gives out at most 2^32 - 1 numbers, and has no other limit. Its bookkeeping takes 16 bytes for each number given, apart from room for growth.
+- Adding, reading, replacing, deleting and asking about the order take time that depends, on average, only on that record's size.
+- A replacement that's no larger than the record that's there now stays at its offset. A larger one goes after all the others, as every added record does, whatever its place in the order. Gaps aren't reused, and only compacting makes a store smaller.
+- A store's bytes can be read as a plain list only if it has had nothing but additions at its end since it was made, loaded or compacted. Otherwise that's refused, even if the edits happened to leave no gap.
+- Adding before a number that names no record fails for that reason, even if the store is also out of numbers.
+- Padding that isn't zeros makes a saved store contradict itself. A record that's too large to reopen doesn't.
