@@ -7,7 +7,7 @@
 
 pub module
 
-import ./arrangements { is_arranged_before, is_placed, packed_end }
+import ./arrangements { is_arranged_before, packed_end }
 import ./headers { contents, is_resized, is_sound, resized, size_with_count }
 import ./shapes { align_down, align_up, is_multiple, max_size }
 import ./slides
@@ -190,57 +190,74 @@ pub inline fn resize_into(block: [u8], edit target: [u8], shape: Shape, array: S
   needed = needed_size(block, shape, array, new_count)
   if needed > target.size { fail NeedsBlock { size: needed } }
 
-  spec wanted = headers.sizes(block, shape).with_item_at(array, new_count * shape.items[array].size)
-  proof headers.size_with_count_is_packed(block, shape, array, new_count)
-
-  var end = shape.header_size()
-  target[..end].copy_from(block[..end])
+  target[..shape.header_size()].copy_from(block[..shape.header_size()])
   proof headers.same_header(block, target, shape)
   headers.set_count(edit target, shape, array, u32(new_count))
+  proof headers.size_with_count_is_packed(block, shape, array, new_count)
+  lay_out(edit target, shape, needed)
+
+  spec laid_out = target
+  for other in 0..shape.items.size {
+    invariant is_sound(target, shape) and headers.same_fields(block, target, shape)
+    invariant headers.same_counts(laid_out, target, shape) and target.size == laid_out.size
+    invariant every earlier in 0..other {
+      contents(target, shape, earlier)
+        == resized(contents(block, shape, earlier), headers.sizes(laid_out, shape)[earlier])
+    }
+
+    fill_array(edit target, shape, other, items(block, shape, other))
+  }
+}
+
+// Gives each array a start, in a block whose header has counts that take `needed` bytes. The caller
+// then fills the arrays.
+internal inline fn lay_out(edit block: [u8], shape: Shape, needed: Size) {
+  spec wanted = headers.sizes(old block, shape)
+  proved require needed == packed_end(shape, wanted, shape.header_end(), 0, wanted.size),
+    needed <= block.size <= max_size
+  claim block.size == old block.size and is_sound(block, shape)
+  claim headers.same_fields(old block, block, shape)
+    and headers.same_counts(old block, block, shape)
+  claim never panics
 
   // Each array gets spare room in proportion to its size, which is the best guess at how fast it
   // grows. Room that's left in the wrong gap takes many slides to get back.
-  var spare = target.size - needed, unplaced = needed
+  var end = shape.header_size(), spare = block.size - needed, unplaced = needed
 
   // How much further along `end` may be than if there were no room to spare.
   spec var slack = 0
-  for other, item in shape.items {
-    invariant target.size == old target.size and headers.same_fields(block, target, shape)
-    invariant headers.counts(target, shape)
-      == headers.counts(block, shape).with_item_at(array, new_count)
-    invariant headers.sizes(target, shape) == wanted
-    invariant is_multiple(slack, shape.align) and spare == target.size - needed - slack >= 0
-    invariant needed - packed_end(shape, wanted, shape.header_end(), 0, other) <= unplaced <= needed
+  for array, item in shape.items {
+    invariant block.size == old block.size and headers.same_fields(old block, block, shape)
+    invariant headers.same_counts(old block, block, shape)
+    invariant is_multiple(slack, shape.align) and spare == block.size - needed - slack >= 0
+    invariant needed - packed_end(shape, wanted, shape.header_end(), 0, array) <= unplaced <= needed
     invariant shape.header_end()
       <= end
-      <= packed_end(shape, wanted, shape.header_end(), 0, other) + slack
+      <= packed_end(shape, wanted, shape.header_end(), 0, array) + slack
     invariant is_arranged_before(
       shape,
-      headers.starts(target, shape),
+      headers.starts(block, shape),
       wanted,
-      target.size,
-      other,
+      block.size,
+      array,
       end,
     )
-    invariant every earlier in 0..other {
-      contents(target, shape, earlier) == resized(contents(block, shape, earlier), wanted[earlier])
-    }
 
     proof {
-      arrangements.split_run(shape, wanted, shape.header_end(), 0, other + 1, wanted.size)
+      arrangements.split_run(shape, wanted, shape.header_end(), 0, array + 1, wanted.size)
       shapes.slack_adds_no_padding(
         end,
-        packed_end(shape, wanted, shape.header_end(), 0, other),
+        packed_end(shape, wanted, shape.header_end(), 0, array),
         slack,
         item.align,
       )
     }
 
-    prove packed_end(shape, wanted, shape.header_end(), 0, other + 1) + slack <= target.size
-    size = headers.size(target, shape, other)
+    prove packed_end(shape, wanted, shape.header_end(), 0, array + 1) + slack <= block.size
+    size = headers.size(block, shape, array)
     start = if size == 0 { 0 } else { align_up(end, item.align) }
-    prove start + size <= packed_end(shape, wanted, shape.header_end(), 0, other + 1) + slack
-    copy_array(block, edit target, shape, other, start)
+    prove start + size <= packed_end(shape, wanted, shape.header_end(), 0, array + 1) + slack
+    headers.set_start(edit block, shape, array, start)
     if size == 0 { continue }
 
     share = align_down(portion(spare, size, unplaced), shape.align)
@@ -260,33 +277,25 @@ inline fn portion(spare: Size, size: Size, total: Size) -> Size {
   Size(u64(spare) * u64(size) / u64(total))
 }
 
-// Copies an array to `start` in the target, whose header already has its count.
-inline fn copy_array(block: [u8], edit target: [u8], shape: Shape, array: Size, start: Size) {
-  spec old_starts = headers.starts(old target, shape)
-  spec new_sizes = headers.sizes(old target, shape)
-  proved require array < shape.items.size,
-    is_sound(block, shape),
-    shape.header_end() <= target.size <= max_size
-  proved require is_placed(shape, array, start, new_sizes[array], target.size)
-  claim target.size == old target.size and headers.same_fields(old target, target, shape)
-  claim headers.same_counts(old target, target, shape)
-  claim headers.starts(target, shape) == old_starts.with_item_at(array, start)
-  claim contents(target, shape, array) == resized(contents(block, shape, array), new_sizes[array])
-  claim every other in 0..array {
-    if is_placed(shape, other, old_starts[other], new_sizes[other], target.size)
-        and (start == 0 or old_starts[other] + new_sizes[other] <= start) {
-      contents(target, shape, other) == contents(old target, shape, other)
-    }
-  }
-
+// Fills an array with as many of these bytes as it has room for, and then with zeros.
+internal inline fn fill_array(edit block: [u8], shape: Shape, array: Size, bytes: [u8]) {
+  proved require array < shape.items.size, is_sound(block, shape)
+  claim block.size == old block.size and headers.same_counts(old block, block, shape)
+  claim headers.is_changed_to(
+    old block,
+    block,
+    shape,
+    array,
+    headers.stated_count(old block, shape, array),
+    resized(bytes, headers.sizes(old block, shape)[array]),
+  )
   claim never panics
 
-  size = headers.size(target, shape, array)
-  kept = items(block, shape, array).first_items(size)
-  target[start..start + kept.size].copy_from(kept)
-  target[start + kept.size..start + size].fill(0)
-  proof headers.same_header(old target, target, shape)
-  headers.set_start(edit target, shape, array, start)
+  edit room = items(edit block, shape, array)
+  kept = bytes.first_items(room.size)
+  room[..kept.size].copy_from(kept)
+  room[kept.size..].fill(0)
+  proof headers.items_were_written(old block, block, shape, array)
 }
 
 // Returns the size of the smallest block that would hold the record if `array` had new_count items.
