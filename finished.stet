@@ -8,7 +8,7 @@ pub module
 part proofs/finished
 
 import ./arrangements
-import ./blocks { NeedsBlock, Shape }
+import ./blocks { NeedsBlock, Shape, TooLarge }
 import ./headers
 import ./shapes { align_down, align_up, max_size, rounded_up }
 
@@ -140,6 +140,36 @@ pub inline fn items(record: [u8], shape: Shape, array: Size) -> edit [u8] {
 
   start = offset(record, shape, array)
   record[start..start + headers.size(record, shape, array)]
+}
+
+// Copies a finished record into a block as an open one. The block needn't have had `init`, and
+// whatever it held is replaced. A call that fails changes nothing.
+pub inline fn reopen(record: [u8], edit block: [u8], shape: Shape) fails TooLarge | NeedsBlock {
+  require is_one_record(record, shape), block.size <= max_size
+
+  needed = reopened_size(record, shape)
+  if needed > block.size { fail NeedsBlock { size: needed } }
+
+  var end = shape.finished_header_size()
+  block[..end].copy_from(record[..end])
+  blocks.lay_out(edit block, shape, needed)
+  for array, item in shape.items {
+    size = headers.size(record, shape, array)
+    end = item.end_after(end, size)
+    blocks.fill_array(edit block, shape, array, record[end - size..end])
+  }
+}
+
+// Returns the size of the smallest block that would hold a finished record once it's open.
+inline fn reopened_size(record: [u8], shape: Shape) -> Size fails TooLarge {
+  require shape.finished_header_size() <= record.size
+
+  headers.checked_end(record, shape, shape.header_size(), 0, shape.items.size)
+}
+
+inline fn is_one_record(bytes: [u8], shape: Shape) -> Bool {
+  size = size_at(bytes, shape, 0) catch _ { return false }
+  size == bytes.size
 }
 
 // Returns where the arrays before this one end, when they're packed tight.

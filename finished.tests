@@ -103,3 +103,46 @@ test "stray bytes between the fields and the counts don't reach a squeezed recor
   expect squeeze(block, edit stored, node) == 16
   expect stored[..4] == "op\0\0"
 }
+
+test "a record reopens into any block that it fits, and squeezes to the same bytes again" (
+  kinds: Kinds,
+  fields_size: FieldsSize,
+  steps: List<Resize>,
+  extra_room: u8,
+) {
+  shape = Shape.new(kinds.map(kind => kind.item), fields_size)
+  var model = Model.new(shape)
+  model.fields = model.fresh_bytes(fields_size)
+  for step in steps {
+    array = Int(step.pick) % kinds.size
+    model.arrays[array] = model.fresh_bytes(Int(step.count) % 20 * kinds[array].item.size)
+  }
+
+  (record, size) = (model.finished_bytes(), model.smallest_block())
+  var block = List.filled(size + extra_room, u8(0xee))
+  expect reopen(record, edit block[..size - 1], shape) fails NeedsBlock { size }
+  expect block.all(byte => byte == 0xee)
+
+  reopen(record, edit block, shape)
+  offsets = List.filled_by(kinds.size, array => blocks.offset(block, shape, array))
+  expect model.allows(offsets, block.size) and blocks.fields(block, shape) == model.fields
+  expect kinds.size.all_below(array => blocks.items(block, shape, array) == model.arrays[array])
+
+  var again = List.filled(record.size, u8(0xee))
+  expect squeeze(block, edit again, shape) == record.size and again == record
+}
+
+test "stray bytes in a finished record's padding are gone once it's reopened and squeezed" {
+  var dirty = copy sample, block = [u8(0); 64], again = [u8(0); 34]
+  dirty[each(2, 3, 20, 23)] = '!'
+  reopen(record_at(dirty, node, 0), edit block, node)
+  expect squeeze(block, edit again, node) == 34 and again[..] == sample
+}
+
+test "each array of a reopened record gets some of the spare room" {
+  var block = [u8(0); 1000]
+  reopen(sample, edit block, node)
+  before = [0, 1, 2].map(array => blocks.offset(block, node, array))
+  for array in 0..3 { blocks.resize(edit block, node, array, 10) }
+  expect [0, 1, 2].map(array => blocks.offset(block, node, array)) == before
+}
