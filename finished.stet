@@ -161,7 +161,7 @@ pub inline fn reopen(record: [u8], edit block: [u8], shape: Shape) fails TooLarg
 }
 
 // Returns the size of the smallest block that would hold a finished record once it's open.
-inline fn reopened_size(record: [u8], shape: Shape) -> Size fails TooLarge {
+internal inline fn reopened_size(record: [u8], shape: Shape) -> Size fails TooLarge {
   require shape.finished_header_size() <= record.size
 
   headers.checked_end(record, shape, shape.header_size(), 0, shape.items.size)

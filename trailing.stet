@@ -259,6 +259,19 @@ pub fn Record.finish(self, edit bytes: List<u8>) -> ignorable Size {
   start
 }
 
+// Replaces the fields and the arrays with a copy of a finished record's. It keeps the block if they
+// fit there.
+pub fn Record.reopen(edit self, record: Finished<L>) fails TooLarge {
+  needed = finished.reopened_size(record.bytes, L.shape)
+  if needed > @block.size {
+    @block = List.filled(blocks.larger_block_size(@block.size, needed), u8(0))
+  }
+
+  finished.reopen(record.bytes, edit @block, L.shape) catch _ {
+    panic("the block is as large as the record needs")
+  }
+}
+
 // A finished record, which borrows the bytes that it's stored in.
 pub type Finished<L: Layout> { pub readonly bytes: [u8], pub readonly start: Size }
   claim finished.is_whole(@bytes, L.shape)

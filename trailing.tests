@@ -1,3 +1,4 @@
+import ./instructions { Instruction, a, b, listed }
 import ./model { Model }
 
 table Part | item: Item {
@@ -63,6 +64,7 @@ type Step =
   | overflow(Part, u32)
   | write_item(Part, u8)
   | write_fields
+  | reopen([Count; 4])
   | clear
 
 fn take_step(edit record: Record<Part>, edit model: Model, step: Step) {
@@ -110,6 +112,14 @@ fn take_step(edit record: Record<Part>, edit model: Model, step: Step) {
     :write_fields => {
       model.fields = model.fresh_bytes(2)
       record.fields().copy_from(model.fields)
+    }
+    :reopen(counts) => {
+      model.fields = model.fresh_bytes(2)
+      for array, part in Part.all {
+        model.arrays[array] = model.fresh_bytes(Int(counts[array]) * part.item.size)
+      }
+
+      record.reopen(Finished<Part>.at(model.finished_bytes(), 0))
     }
     :clear => {
       record.clear()
@@ -267,4 +277,29 @@ test "an array that grows alone moves only when the block is replaced" {
     record.resize(part, count)
     expect record.offset(part) == offset or record.block_size() > block_size
   }
+}
+
+test "reopening keeps a block that's large enough, and otherwise doubles it" {
+  (block_size, expected) = each((48, 48), (47, 94), (28, 56))
+  var record = Record<Instruction>.new(room: block_size - 28)
+  record.resize(:note, block_size - 28)
+  stored = listed([b()])
+  record.reopen(Finished<Instruction>.at(stored, 0))
+  expect record.block_size() == expected and stored.size == 40 and listed([record]) == stored
+}
+
+test "reopening gets a block of just the size that's needed, if that's more than double" {
+  var long = a(), record = Record<Instruction>.new(room: 0)
+  long.resize(:note, 100)
+  record.reopen(Finished<Instruction>.at(listed([long]), 0))
+  expect record.block_size() == 28 + 12 + 100
+}
+
+test "reopening in my own memory asks for the smallest block, and changes no byte" {
+  var block = [u8(0xee); 47]
+  expect finished.reopen(listed([b()]), edit block, Instruction.shape) fails blocks.NeedsBlock {
+    size: 48,
+  }
+
+  expect block.all(byte => byte == 0xee)
 }
