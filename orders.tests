@@ -1,0 +1,29 @@
+type Step = append | insert(u8) | remove(u8)
+
+test "an order behaves like a plain list of numbers" (already_given: u8, steps: List<Step>) {
+  var order = Order.new(already_given), model = List<u32>(), given = Int(already_given)
+  for step in steps {
+    match step {
+      :remove(pick) => if not model.is_empty() {
+        order.remove(model.remove(Int(pick) % model.size))
+      }
+      else => {
+        at = if step is :insert(pick) { Int(pick) % (model.size + 1) } else { model.size }
+        expect order.give() == u32(given) and not order.has(given)
+        order.insert(u32(given), before: model.get(at))
+        model.insert(at, u32(given))
+        given += 1
+      }
+    }
+
+    expect order.count == model.size and order.given() == given
+    expect order.first() == model.first() and order.last() == model.last()
+    for number in -1..=given {
+      expect order.has(number) == model.any(each => each == number)
+    }
+
+    for at, number in model {
+      expect order.before(number) == model.get(at - 1) and order.after(number) == model.get(at + 1)
+    }
+  }
+}
