@@ -1,8 +1,9 @@
 // Keeps a header and several differently aligned, growable arrays in one block.
 //
 // Name the arrays with a variant that is a Layout, and keep them in a Record. When one is complete,
-// `finish` stores it after the others, where a Finished reads it. To provide the memory yourself,
-// or to use a shape that's only known at run time, see the modules `blocks` and `finished`.
+// `finish` stores it after the others, where a Finished reads it. To go on editing finished
+// records, keep them in a Store. To provide the memory yourself, or to use a shape that's only
+// known at run time, see the modules `blocks` and `finished`.
 
 pub module
 
@@ -11,10 +12,14 @@ import ./finished
 import ./headers
 import ./shapes
 import ./slides
+import ./stores
 
 pub type Item = shapes.Item
 pub type Malformed = finished.Malformed
+pub type NoRecord = stores.NoRecord
+pub type OutOfNumbers = stores.OutOfNumbers
 pub type Shape = shapes.Shape
+pub type Store<L: Layout> = stores.Store<L>
 pub type TooLarge = shapes.TooLarge
 
 // The size of the largest record, in bytes.
@@ -257,6 +262,14 @@ pub fn Record.finish(self, edit bytes: List<u8>) -> ignorable Size {
   }
 
   start
+}
+
+// Returns how many bytes a squeezed copy of the record has.
+internal inline fn Record.finished_size(self) -> Size { finished.squeezed_size(@block, L.shape) }
+
+// Writes a squeezed copy of the record over the first bytes of a target that has room for it.
+internal inline fn Record.finish_over(self, edit target: [u8]) {
+  _ = finished.squeeze(@block, edit target, L.shape) catch _ { panic("the target has room") }
 }
 
 // Replaces the fields and the arrays with a copy of a finished record's. It keeps the block if they

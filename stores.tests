@@ -1,0 +1,160 @@
+import ./instructions { Instruction, a, b, c, instruction, listed }
+
+fn store_of(records: [Record<Instruction>]) -> Store<Instruction> {
+  var store = Store<Instruction>.new()
+  for record in records { store.add(record) }
+  store
+}
+
+fn Store.walk(self) -> List<u32> {
+  var numbers = List<u32>(), next = @first()
+  while next is some(number) {
+    numbers.push(number)
+    next = @after(number)
+  }
+
+  numbers
+}
+
+fn Store.offsets(self) -> List<Size> { @walk().map(number => @read(number).start) }
+
+test "a smaller replacement stays at its offset" {
+  var store = Store<Instruction>.new()
+  expect store.add(a()) == 0 and store.add(b()) == 1 and store.add(c()) == 2
+  expect store.offsets() == [0, 32, 72] and store.size() == 88
+
+  store.replace(1, a())
+  expect store.read(1).start == 32 and store.read(1).bytes == listed([a()])
+  expect store.size() == 88
+}
+
+// A, B and C, after A has been given the operands 4 and 5.
+fn grown_store() -> Store<Instruction> {
+  var store = store_of([a(), b(), c()]), record = Record<Instruction>.new()
+  record.reopen(store.read(0))
+  for operand in [u32(4), 5] { record.push(:operands, operand.le_bytes()) }
+  store.replace(0, record)
+  store
+}
+
+fn longer_a() -> Record<Instruction> { instruction(1, [1, 2, 3, 4, 5], [], "") }
+
+test "a larger replacement keeps its place in the order, and moves no other record" {
+  var store = grown_store()
+  expect store.walk() == [0, 1, 2] and store.offsets()[1..] == [32, 72]
+  expect store.read(0).bytes == listed([longer_a()])
+}
+
+// The same, after B has been deleted and another C has been added first.
+fn edited_store() -> Store<Instruction> {
+  var store = grown_store()
+  store.delete(1)
+  expect store.add_before(0, c()) == 3
+  store
+}
+
+test "a number that names no record is refused, and uses up no number" {
+  var store = edited_store()
+  expect store.walk() == [3, 0, 2] and store.before(3) is none and store.after(2) is none
+
+  number = each(1, 4, -1, max_numbers, 1 << 32, Int.max_value(), Int.min_value())
+  before = copy store
+  expect store.read(number) fails NoRecord { number }
+  expect store.replace(number, a()) fails NoRecord { number }
+  expect store.delete(number) fails NoRecord { number }
+  expect store.add_before(number, a()) fails NoRecord { number }
+  expect store.before(number) fails NoRecord { number }
+  expect store.after(number) fails NoRecord { number }
+  expect store == before and store.add(a()) == 4
+}
+
+type Count = u8 where it <= 5
+data Sample { fill: u8, operands: Count, labels: Count, note: Count }
+
+fn Sample.record(self) -> Record<Instruction> {
+  instruction(
+    @fill,
+    List.filled(@operands, u32(@fill) * 0x0101_0101),
+    List.filled(@labels, u64(@fill) + 1),
+    "n".repeat(@note),
+  )
+}
+
+// With so few numbers, most steps name a record and some don't.
+type Number = u8 where it <= 7
+
+type Step = add(Sample) | add_before(Number, Sample) | replace(Number, Sample) | delete(Number)
+
+// A plain version of a store, written from the ticket.
+data Entry { number: u32, record: Record<Instruction> }
+data Model { entries: List<Entry> = [], next_number: u32 = 0 }
+
+fn Model.place_of(self, number: u32) -> Size? {
+  @entries.find_where(entry => entry.number == number)
+}
+
+fn Model.insert(edit self, at: Size, record: Record<Instruction>) -> u32 {
+  @entries.insert(at, Entry { number: @next_number, record })
+  @next_number += 1
+  @next_number - 1
+}
+
+fn take_step(edit store: Store<Instruction>, edit model: Model, step: Step) {
+  match step {
+    :add(sample) => {
+      expect store.add(sample.record()) == model.insert(model.entries.size, sample.record())
+    }
+    :add_before(number, sample) => if model.place_of(number) is some(at) {
+      expect store.add_before(number, sample.record()) == model.insert(at, sample.record())
+    } else {
+      expect store.add_before(number, sample.record()) fails NoRecord { number }
+    }
+    :replace(number, sample) => if model.place_of(number) is some(at) {
+      (start, size) = (store.read(number).start, store.read(number).bytes.size)
+      store.replace(number, sample.record())
+      model.entries[at].record = sample.record()
+      expect store.read(number).start == start or store.read(number).bytes.size > size
+    } else {
+      expect store.replace(number, sample.record()) fails NoRecord { number }
+    }
+    :delete(number) => if model.place_of(number) is some(at) {
+      store.delete(number)
+      model.entries.remove(at)
+    } else {
+      expect store.delete(number) fails NoRecord { number }
+    }
+  }
+}
+
+fn expect_match(store: Store<Instruction>, model: Model) {
+  numbers = model.entries.map(entry => entry.number)
+  expect store.walk() == numbers and store.count() == numbers.size
+  expect store.last() == numbers.last()
+  for at, entry in model.entries {
+    found = store.read(entry.number)
+    expect found.bytes == listed([entry.record])
+    expect found.start % 8 == 0 and found.start + found.bytes.size <= store.size()
+    expect store.before(entry.number) == numbers.get(at - 1)
+  }
+
+  for number in 0..=model.next_number {
+    if not numbers.has(number) { expect store.read(number) fails NoRecord { number } }
+  }
+}
+
+test "a store behaves like a plain list, and an edit moves no other record" (
+  first: [Sample; 3],
+  steps: List<Step>,
+) {
+  var store = Store<Instruction>.new(), model = Model {}
+  for sample in first { take_step(edit store, edit model, :add(sample)) }
+  for step in steps {
+    before = copy store
+    take_step(edit store, edit model, step)
+    expect_match(store, model)
+    for number in before.walk() {
+      if step is :replace(edited, _) | :delete(edited) and edited == number { continue }
+      expect store.read(number).start == before.read(number).start
+    }
+  }
+}
