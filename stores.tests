@@ -25,7 +25,7 @@ test "a smaller replacement stays at its offset" {
 
   store.replace(1, a())
   expect store.read(1).start == 32 and store.read(1).bytes == listed([a()])
-  expect store.size() == 88
+  expect store.size() == 88 and store.compacted_size() == 80
 }
 
 // A, B and C, after A has been given the operands 4 and 5.
@@ -43,11 +43,16 @@ test "a larger replacement keeps its place in the order, and moves no other reco
   var store = grown_store()
   expect store.walk() == [0, 1, 2] and store.offsets()[1..] == [32, 72]
   expect store.read(0).bytes == listed([longer_a()])
+
+  store.compact()
+  expect store.offsets() == [0, 40, 80] and store.size() == 96
+  expect store.as_list() == listed([longer_a(), b(), c()])
 }
 
 // The same, after B has been deleted and another C has been added first.
 fn edited_store() -> Store<Instruction> {
   var store = grown_store()
+  store.compact()
   store.delete(1)
   expect store.add_before(0, c()) == 3
   store
@@ -68,6 +73,34 @@ test "a number that names no record is refused, and uses up no number" {
   expect store == before and store.add(a()) == 4
 }
 
+test "compacting puts the records in their order" {
+  var store = edited_store()
+  store.compact()
+  expect store.walk() == [3, 0, 2] and store.offsets() == [0, 16, 56] and store.size() == 72
+}
+
+test "compacting can take more bytes, when another record becomes the last" {
+  var store = store_of([c()])
+  store.add_before(0, a())
+  expect store.walk() == [1, 0] and store.size() == 44 and store.compacted_size() == 48
+  store.compact()
+  expect store.offsets() == [0, 32] and store.size() == 48
+}
+
+test "a store that has only been added to at its end is a plain list, and an edited one isn't" {
+  var store = store_of([a(), b(), a()])
+  expect store.as_list() == listed([a(), b(), a()])
+
+  match each(0..3) {
+    0 => store.delete(2)
+    1 => store.replace(1, c())
+    else => store.add_before(0, c())
+  }
+
+  store.add(c())
+  expect store.as_list() fails NotCompacted {}
+}
+
 type Count = u8 where it <= 5
 data Sample { fill: u8, operands: Count, labels: Count, note: Count }
 
@@ -83,7 +116,12 @@ fn Sample.record(self) -> Record<Instruction> {
 // With so few numbers, most steps name a record and some don't.
 type Number = u8 where it <= 7
 
-type Step = add(Sample) | add_before(Number, Sample) | replace(Number, Sample) | delete(Number)
+type Step =
+  | add(Sample)
+  | add_before(Number, Sample)
+  | replace(Number, Sample)
+  | delete(Number)
+  | compact
 
 // A plain version of a store, written from the ticket.
 data Entry { number: u32, record: Record<Instruction> }
@@ -98,6 +136,8 @@ fn Model.insert(edit self, at: Size, record: Record<Instruction>) -> u32 {
   @next_number += 1
   @next_number - 1
 }
+
+fn Model.list(self) -> List<u8> { listed(@entries.map(entry => entry.record)) }
 
 fn take_step(edit store: Store<Instruction>, edit model: Model, step: Step) {
   match step {
@@ -123,13 +163,18 @@ fn take_step(edit store: Store<Instruction>, edit model: Model, step: Step) {
     } else {
       expect store.delete(number) fails NoRecord { number }
     }
+    :compact => {
+      store.compact()
+      expect store.as_list() == model.list() and store.size() == model.list().size
+    }
   }
 }
 
 fn expect_match(store: Store<Instruction>, model: Model) {
   numbers = model.entries.map(entry => entry.number)
   expect store.walk() == numbers and store.count() == numbers.size
-  expect store.last() == numbers.last()
+  expect store.last() == numbers.last() and store.compacted_size() == model.list().size
+  if store.is_compact { expect store.as_list() == model.list() }
   for at, entry in model.entries {
     found = store.read(entry.number)
     expect found.bytes == listed([entry.record])
@@ -152,6 +197,7 @@ test "a store behaves like a plain list, and an edit moves no other record" (
     before = copy store
     take_step(edit store, edit model, step)
     expect_match(store, model)
+    if step is :compact { continue }
     for number in before.walk() {
       if step is :replace(edited, _) | :delete(edited) and edited == number { continue }
       expect store.read(number).start == before.read(number).start
