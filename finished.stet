@@ -172,6 +172,23 @@ inline fn is_one_record(bytes: [u8], shape: Shape) -> Bool {
   size == bytes.size
 }
 
+// Whether a record has zeros wherever `squeeze` would have written them.
+internal inline fn has_zero_padding(record: [u8], shape: Shape) -> Bool {
+  if not is_zeros(record[shape.fields_size..shape.counts_offset()]) { return false }
+
+  var end = shape.finished_header_size()
+  for array, item in shape.items {
+    size = headers.size(record, shape, array)
+    next_end = item.end_after(end, size)
+    if not is_zeros(record[end..next_end - size]) { return false }
+    end = next_end
+  }
+
+  true
+}
+
+internal inline fn is_zeros(bytes: [u8]) -> Bool { bytes.all(byte => byte == 0) }
+
 // Returns where the arrays before this one end, when they're packed tight.
 inline fn end_before(record: [u8], shape: Shape, array: Size) -> Size {
   require array <= shape.items.size, shape.finished_header_size() <= record.size

@@ -75,3 +75,33 @@ internal fn Order.remove(edit self, number: u32) {
   @links[number] = unlinked(number)
   @count -= 1
 }
+
+// Adds a byte for each number given, which is 1 if it's in the order and 0 if not, and then the
+// order itself, as u32s.
+internal fn Order.save(self, edit saved: List<u8>) {
+  for number in 0..@given() { saved.push(u8(@has(number))) }
+
+  var next = @first()
+  while next is some(number) {
+    saved.put_le32(number)
+    next = @after(number)
+  }
+}
+
+// Reads the two parts that `save` adds. Returns none unless they name the same numbers, once each.
+internal fn Order.load(flags: [u8], listed: [u8]) -> Order? {
+  require flags.size <= max_numbers, listed.size % 4 == 0
+
+  var order = Order.new(u32(flags.size))
+  for at in 0..listed.size / 4 {
+    number = listed.load_le32(4 * at)
+    if number >= flags.size or order.has(number) { return none }
+    order.insert(number, before: none)
+  }
+
+  for number, flag in flags {
+    if flag != u8(order.has(number)) { return none }
+  }
+
+  order
+}

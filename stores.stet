@@ -3,6 +3,8 @@
 // An edit never moves another record. It writes over the old record or after all the others, and
 // the gaps that it leaves stay until the store is compacted.
 
+part saving
+
 import ./finished
 import ./orders { Order, max_numbers }
 import ./shapes { Shape, align_up }

@@ -22,6 +22,7 @@ pub type OutOfNumbers = stores.OutOfNumbers
 pub type Shape = shapes.Shape
 pub type Store<L: Layout> = stores.Store<L>
 pub type TooLarge = shapes.TooLarge
+pub type Unloadable = stores.Unloadable
 
 // The size of the largest record, in bytes.
 pub const max_size = shapes.max_size

@@ -1,0 +1,81 @@
+// Turns a store into bytes, and back.
+//
+//     next number | count of records | a flag for each number | the order | the compacted list
+//
+// The flags only repeat what the order says. They're there so that each number costs a saved byte,
+// or else eight bytes could ask `load` for 64 GiB of bookkeeping.
+part of stores
+
+const flags_start = 8
+
+// Why some bytes aren't a saved store.
+pub type Unloadable = cut_short | extra_bytes | bad_numbers | bad_padding | too_large
+
+Unloadable is Shown {
+  fn text(self) -> Text {
+    match self {
+      :cut_short => "the saved store is cut short"
+      :extra_bytes => "there are bytes after the end of the saved store"
+      :bad_numbers => "the saved store's order doesn't have each record's number exactly once"
+      :bad_padding => "the saved store has padding that isn't zeros"
+      :too_large => "a saved record's counts overflow its size"
+    }
+  }
+}
+
+// Returns bytes that depend only on the records, their numbers, their order and the next number.
+pub fn Store.save(self) -> List<u8> {
+  list_start = flags_start + @order.given() + 4 * @count()
+  var saved = List<u8>()
+  saved.reserve_exact(list_start + @compacted_size())
+  saved.put_le32(u32(@order.given()))
+  saved.put_le32(u32(@count()))
+  @order.save(edit saved)
+
+  var next = @order.first()
+  while next is some(number) {
+    saved.grow_to(list_start + padded(saved.size - list_start, L.shape), 0)
+    saved.extend(@record(number).bytes)
+    next = @order.after(number)
+  }
+
+  saved
+}
+
+// Makes a compact store from what `save` returned. The bytes may come from anywhere.
+pub fn Store.load(saved: [u8]) -> Store<L> fails Unloadable {
+  if saved.size < flags_start { fail :cut_short }
+  (given, count) = (Int(saved.load_le32(0)), Int(saved.load_le32(4)))
+  order_start = flags_start + given
+  list_start = order_start + 4 * count
+  if list_start > saved.size { fail :cut_short }
+
+  order = Order.load(saved[flags_start..order_start], saved[order_start..list_start])
+    else fail :bad_numbers
+
+  list = saved[list_start..]
+  var starts = List<Size>.filled(given, 0), end = 0, next = order.first()
+  while next is some(number) {
+    starts[number] = padded(end, L.shape)
+    end = end_of_next_record(list, L.shape, end)
+    next = order.after(number)
+  }
+
+  if end < list.size { fail :extra_bytes }
+  Store { bytes: list.list(), starts, order, padded_total: padded(end, L.shape), is_compact: true }
+}
+
+// Checks the record that comes next after `end`, and returns where it ends. Stray bytes in the
+// padding are refused, since equal stores would otherwise compact and save differently.
+inline fn end_of_next_record(list: [u8], shape: Shape, end: Size) -> Size fails Unloadable {
+  start = padded(end, shape)
+  record = finished.record_at(list, shape, start) catch reason {
+    fail if reason is :too_large { Unloadable.too_large } else { Unloadable.cut_short }
+  }
+
+  if not finished.is_zeros(list[end..start]) or not finished.has_zero_padding(record, shape) {
+    fail :bad_padding
+  }
+
+  start + record.size
+}
