@@ -1,0 +1,48 @@
+// Fills a store past 2^32 bytes, where an offset or a total that was cut to 32 bits would show. It
+// needs a little over 8 GiB of memory.
+import trailing { Item, Layout, Record, Shape, Store }
+
+table Instruction | item: Item {
+  operands        | Item { size: 4, align: 4 }
+  labels          | Item { size: 8, align: 8 }
+  note            | Item { size: 1, align: 1 }
+}
+
+Instruction is Layout {
+  shape = Shape.new(Instruction.all.map(array => array.item), fields_size: 1)
+
+  fn index(self) -> Size { Int(self) }
+}
+
+fn check(holds: Bool, what: Str) {
+  if not holds { panic("expected that {what}") }
+}
+
+const record_size = 1 << 20
+const record_count = 4100
+
+fn check_records(store: Store<Instruction>) {
+  check(store.compacted_size() == (record_count - 1) * record_size, "the total is exact")
+  check(store.read(record_count - 1).start > 1 << 32, "the last record is past 32 bits")
+  for number in 1..record_count {
+    check(store.read(number).items(:note).load_le32(0) == number, "each number names its record")
+  }
+}
+
+fn saved_store() -> List<u8> {
+  var store = Store<Instruction>.new(), record = Record<Instruction>.new()
+  record.resize(:note, record_size - 16)
+  for number in 0..record_count {
+    record.items(:note).store_le32(0, u32(number))
+    store.add(record)
+  }
+
+  store.replace(record_count - 1, record)
+  store.delete(0)
+  check_records(store)
+  store.compact()
+  check_records(store)
+  store.save()
+}
+
+fn main() { check_records(Store<Instruction>.load(saved_store())) }
