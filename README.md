@@ -45,9 +45,63 @@ demo/main.stet is a longer example.
 | `push`, `extend`, `insert`, `resize` | Grow an array. They fail with `TooLarge`, and change nothing, if the record would pass 2^32 - 1 bytes. |
 | `remove`, `truncate`, `clear` | Shrink arrays, and keep the block. |
 | `finish(edit bytes)` | Appends a squeezed copy, and returns where it starts. |
+| `reopen(finished)` | Replaces the fields and arrays with a copy of a finished record's, in the same block if they fit. It fails with `TooLarge`, and changes nothing, if they'd pass 2^32 - 1 bytes when open. |
 | `Finished<L>.at(bytes, start)`, `Finished<L>.each(bytes, visit)` | Read stored records without copying them, or fail with `Malformed`. |
 
 Items are bytes, since Stet can't borrow bytes as another type. Alignment is measured from the start of the block, or of the list of finished records. If you need aligned addresses, put those bytes at a multiple of the shape's `align`.
+
+## A store that passes can edit
+A `Store` keeps finished records of one kind in an order. Each has a number that names it until you delete it, so records can refer to each other by number. This pass deletes each instruction whose opcode is 0, gives the others one more operand, and puts a new instruction before each call.
+
+```stet
+fn run_pass(edit store: Store<Instruction>, check_stack: Record<Instruction>) {
+  var record = Record<Instruction>.new(), next = store.first()
+  while next is some(number) {
+    next = store.after(number)  // Ask first, since a deleted number has nothing after it.
+    opcode = store.read(number).fields()[0]
+    if opcode == 0 {
+      store.delete(number)
+      continue
+    }
+
+    record.reopen(store.read(number))
+    record.push(:operands, u32(42).le_bytes())
+    store.replace(number, record)
+    if opcode == call { store.add_before(number, check_stack) }
+  }
+
+  store.compact()
+}
+```
+
+| Call | What it does |
+|-|-|
+| `Store<L>.new()` | Makes an empty store. |
+| `add(record)`, `add_before(number, record)` | Add a squeezed copy of an open record, and return its number, which is a u32. They fail with `OutOfNumbers` once 2^32 - 1 have been given. |
+| `read(number)` | Returns a `Finished` without copying it. Its `start` is its offset in the store. |
+| `replace(number, record)`, `delete(number)` | Change one record, and move no other. A replacement that's no larger stays at its offset. |
+| `count()`, `first()`, `last()`, `before(number)`, `after(number)` | Say how many records there are, and give the numbers in their order, or none at an end. |
+| `size()`, `compacted_size()` | Say how many bytes the records take now, gaps included, and would take once compacted. |
+| `compact()` | Leaves the bytes that finishing each record in order would give. It holds both copies while it works. |
+| `as_list()` | Returns those bytes, for `Finished.each`. It fails with `NotCompacted` if there has been any change but `add` since the store was made, loaded or compacted. |
+| `save()`, `Store<L>.load(bytes)` | Turn a store into bytes and back. `load` fails with `Unloadable`, which gives the reason. |
+
+A number that names no record fails with `NoRecord`, and a call that fails changes nothing. Apart from `compact`, `save` and `load`, a call's average time depends only on its record's size. The bookkeeping takes 16 bytes for each number given, apart from room for growth. Edits leave gaps that only `compact` gives back.
+
+### The saved form
+Every u32 is little-endian, and there's nothing before, between or after these parts.
+
+| Bytes | What they hold |
+|-|-|
+| 4 | N, the next number, which is also how many have been given. |
+| 4 | R, how many records there are. |
+| N | A byte for each number from 0 up: 1 if it names a record, and 0 if that was deleted. |
+| 4 × R | The records' numbers, in their order, each as a u32. |
+| The rest | The R records in that order, as `as_list` gives them after compacting. |
+
+In that list, each record starts at the next multiple of the shape's `align`, measured from the start of the list. A record has its fields, then a u32 count for each array from the next multiple of 4, and then each array that isn't empty, from the next multiple of its alignment. All padding is zeros, and none follows the last record.
+
+`load` refuses bytes that are `cut_short`, have `extra_bytes` at their end, have `bad_numbers` (the order repeats one or disagrees with the N bytes), have `bad_padding`, or have a record whose counts are `too_large`. There's no checksum and nothing to say which Layout was used, so a changed item isn't noticed, and you have to load with the Layout that you saved with.
 
 ## In your own memory
 The modules `blocks` and `finished` do the same on any slice of up to 2^32 - 1 bytes, with a shape that may be made at run time. Where a Record would allocate, they ask you.
@@ -73,6 +127,8 @@ fn main() {
   Console.print("{block.size} bytes open, {size} finished")  // 96 bytes open, 48 finished
 }
 ```
+
+`finished.reopen(record, edit block, shape)` copies a finished record back into a block. If that's too small, it changes nothing and asks for the smallest that would do.
 
 ## Speed
 bench/main.stet compares it with a list for each array. To run it: `stet build bench/main.stet -o tmp/bench && tmp/bench`.
