@@ -146,16 +146,37 @@ pub inline fn items(record: [u8], shape: Shape, array: Size) -> edit [u8] {
 // whatever it held is replaced. A call that fails changes nothing.
 pub inline fn reopen(record: [u8], edit block: [u8], shape: Shape) fails TooLarge | NeedsBlock {
   require is_one_record(record, shape), block.size <= max_size
+  spec exact = open_size(record, shape)
+  claim block.size == old block.size and fails == (exact > block.size)
+  claim if succeeds { is_reopened(record, block, shape) } else { block == old block }
+  claim if fails TooLarge(_) { exact > max_size }
+  claim if fails NeedsBlock(asked) { asked.size == exact <= max_size }
+  claim never allocates
+  claim never panics
 
   needed = reopened_size(record, shape)
   if needed > block.size { fail NeedsBlock { size: needed } }
 
   var end = shape.finished_header_size()
   block[..end].copy_from(record[..end])
+  proof {
+    headers.counts_decide_sizes(record, block, shape, shape.header_end())
+    headers.tight_is_packed(block, shape, shape.header_end(), 0, shape.items.size)
+  }
+
   blocks.lay_out(edit block, shape, needed)
   for array, item in shape.items {
+    invariant end == stated_end(record, shape, array) and block.size == old block.size
+    invariant headers.is_sound(block, shape) and headers.same_fields(record, block, shape)
+    invariant headers.same_counts(record, block, shape)
+    invariant every earlier in 0..array {
+      headers.contents(block, shape, earlier) == stated_items(record, shape, earlier)
+    }
+
+    prove stated_end(record, shape, array + 1) <= record.size
     size = headers.size(record, shape, array)
     end = item.end_after(end, size)
+    prove end == stated_end(record, shape, array + 1)
     blocks.fill_array(edit block, shape, array, record[end - size..end])
   }
 }
@@ -163,11 +184,16 @@ pub inline fn reopen(record: [u8], edit block: [u8], shape: Shape) fails TooLarg
 // Returns the size of the smallest block that would hold a finished record once it's open.
 internal inline fn reopened_size(record: [u8], shape: Shape) -> Size fails TooLarge {
   require shape.finished_header_size() <= record.size
+  spec exact = open_size(record, shape)
+  claim if exact > max_size { fails } else { succeeds and result == exact }
 
   headers.checked_end(record, shape, shape.header_size(), 0, shape.items.size)
 }
 
 inline fn is_one_record(bytes: [u8], shape: Shape) -> Bool {
+  claim result == is_whole(bytes, shape)
+  claim never panics
+
   size = size_at(bytes, shape, 0) catch _ { return false }
   size == bytes.size
 }
@@ -229,6 +255,28 @@ internal spec fn stated_size(record: [u8], shape: Shape) -> Int {
 // Where its counts say that its first few arrays end.
 internal spec fn stated_end(record: [u8], shape: Shape, arrays: Int) -> Int {
   headers.tight_end(record, shape, shape.counts_end(), 0, arrays)
+}
+
+// The bytes of one of its arrays.
+internal spec fn stated_items(record: [u8], shape: Shape, array: Int) -> [u8] {
+  end = stated_end(record, shape, array + 1)
+  size = headers.array_size(record, shape, array)
+  if size <= end <= record.size { record[end - size..end] } else { [] }
+}
+
+// The size that it would have as an open record with no room to spare.
+internal spec fn open_size(record: [u8], shape: Shape) -> Int {
+  headers.tight_end(record, shape, shape.header_end(), 0, shape.items.size)
+}
+
+// Whether a block holds a sound open record with the fields and the arrays of a finished one.
+internal spec fn is_reopened(record: [u8], block: [u8], shape: Shape) -> Bool {
+  headers.is_sound(block, shape)
+    and headers.same_fields(record, block, shape)
+    and headers.same_counts(record, block, shape)
+    and every array in 0..shape.items.size {
+      headers.contents(block, shape, array) == stated_items(record, shape, array)
+    }
 }
 
 // The bytes of the finished record that's made from an open one.

@@ -218,6 +218,28 @@ pub fn finish_then_read<L: Layout>(
     and (found.start + offset) % L.shape.items[array.index()].align == 0
 }
 
+// Reopening a finished record and finishing it again gives the same fields and items.
+pub fn reopen_then_finish<L: Layout>(
+  original: Finished<L>,
+  edit record: Record<L>,
+  edit bytes: List<u8>,
+  array: L,
+) -> Bool fails TooLarge | Malformed {
+  require array.index() < L.shape.items.size
+  claim fails TooLarge(_) or (succeeds and result)
+
+  record.reopen(original)
+  start = record.finish(edit bytes)
+  proof finished.squeezed_reads_back(record.raw_block(), bytes[start..], L.shape, array.index())
+  again = Finished<L>.at(bytes, start)
+  proof finished.squeezed_reads_back(record.raw_block(), again.bytes, L.shape, array.index())
+  prove original.items(array) == finished.stated_items(original.bytes, L.shape, array.index())
+
+  again.fields() == original.fields()
+    and again.count(array) == original.count(array)
+    and again.items(array) == original.items(array)
+}
+
 // Whatever the bytes are, a record is either refused, or every lookup in it is safe.
 pub fn look_up_anything(bytes: [u8], shape: Shape, start: Size, array: Size) fails Malformed {
   require array < shape.items.size

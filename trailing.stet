@@ -277,6 +277,18 @@ internal inline fn Record.finish_over(self, edit target: [u8]) {
 // Replaces the fields and the arrays with a copy of a finished record's. It keeps the block if they
 // fit there.
 pub fn Record.reopen(edit self, record: Finished<L>) fails TooLarge {
+  spec exact = finished.open_size(record.bytes, L.shape)
+  claim fails == (exact > max_size)
+  claim if fails {
+    @block == old @block
+  } else {
+    finished.is_reopened(record.bytes, @block, L.shape)
+  }
+
+  claim if exact <= old @block.size { @block.size == old @block.size }
+  claim if old @block.size < exact <= max_size { is_doubled(old @block.size, @block.size, exact) }
+  claim never panics
+
   needed = finished.reopened_size(record.bytes, L.shape)
   if needed > @block.size {
     @block = List.filled(blocks.larger_block_size(@block.size, needed), u8(0))
