@@ -9,12 +9,34 @@ const nowhere: u32 = max_numbers
 // A number that isn't in the order links to itself.
 data Links { previous: u32, next: u32 }
 
-internal type Order { links: List<Links>, head: u32, tail: u32, pub readonly count: Size }
+internal type Order {
+  links: List<Links>,
+  head: u32,
+  tail: u32,
+  pub readonly count: Size,
+
+  // The order as a plain list, which the claims are written in terms of.
+  pub readonly numbers: ProofOnly<List<u32>>,
+}
+  claim @count == @numbers.size and @links.size <= max_numbers
+  claim every later in 0..@numbers.size {
+    every earlier in 0..later { @numbers[earlier] != @numbers[later] }
+  }
+  claim @head == link_to(@numbers, 0) and @tail == link_to(@numbers, @numbers.size - 1)
+  claim every at, number in @numbers {
+    number < @links.size
+      and @links[number].previous == link_to(@numbers, at - 1)
+      and @links[number].next == link_to(@numbers, at + 1)
+  }
+  claim every number, links in @links { links.next == number or @numbers.has(u32(number)) }
 
 // Makes an empty order, which has already given some numbers.
 internal fn Order.new(given: u32 = 0) -> Order {
+  claim result.given() == given and result.numbers.size == 0
+  claim never panics
+
   links = List.filled_by(given, number => unlinked(u32(number)))
-  Order { links, head: nowhere, tail: nowhere, count: 0 }
+  Order { links, head: nowhere, tail: nowhere, count: 0, numbers: proof_only([]) }
 }
 
 inline fn unlinked(number: u32) -> Links { Links { previous: number, next: number } }
@@ -23,6 +45,13 @@ internal inline fn Order.given(self) -> Size { @links.size }
 
 // Returns the next number, which isn't in the order yet, or none if they've all been given.
 internal inline fn Order.give(edit self) -> u32? {
+  claim (result is none) == ((old self).given() == max_numbers)
+  claim if result is some(number) {
+    number == (old self).given() and @given() == number + 1 and @numbers == old @numbers
+  } else {
+    identical(self, old self)
+  }
+
   if @links.size >= max_numbers { return none }
   number = u32(@links.size)
   @links.push(unlinked(number))
@@ -30,21 +59,33 @@ internal inline fn Order.give(edit self) -> u32? {
 }
 
 internal inline fn Order.has(self, number: Int) -> Bool {
+  claim result == @holds(number)
+
   0 <= number < @links.size and @links[number].next != number
 }
 
-internal inline fn Order.first(self) -> u32? { followed(@head) }
+internal inline fn Order.first(self) -> u32? {
+  claim result == @numbers.first()
 
-internal inline fn Order.last(self) -> u32? { followed(@tail) }
+  followed(@head)
+}
+
+internal inline fn Order.last(self) -> u32? {
+  claim result == @numbers.last()
+
+  followed(@tail)
+}
 
 internal inline fn Order.before(self, number: Int) -> u32? {
   require @has(number)
+  claim result == @numbers.get(@place_of(number) - 1)
 
   followed(@links[number].previous)
 }
 
 internal inline fn Order.after(self, number: Int) -> u32? {
   require @has(number)
+  claim result == @numbers.get(@place_of(number) + 1)
 
   followed(@links[number].next)
 }
@@ -57,23 +98,41 @@ inline fn followed(link: u32) -> u32? {
 internal fn Order.insert(edit self, number: u32, before: u32?) {
   require number < @given(), not @has(number)
   require if before is some(other) { @has(other) }
+  spec at = if before is some(other) { (old self).place_of(other) } else { old @numbers.size }
+  claim @numbers == (old @numbers)[..at] + [number] + (old @numbers)[at..]
+  claim @given() == (old self).given()
+  claim every other: Int {
+    @holds(other) == (other == number or (old self).holds(other))
+  }
 
+  claim never panics
+
+  proof pigeonhole_in_range(@numbers, each => each, 0, @links.size)
   next = before else nowhere
   previous = if next == nowhere { @tail } else { @links[next].previous }
   @links[number] = Links { previous, next }
   if previous == nowhere { @head = number } else { @links[previous].next = number }
   if next == nowhere { @tail = number } else { @links[next].previous = number }
   @count += 1
+  @numbers = proof_only(@numbers[..at] + [number] + @numbers[at..])
 }
 
 internal fn Order.remove(edit self, number: u32) {
   require @has(number)
+  spec at = (old self).place_of(number)
+  claim @numbers == (old @numbers).without(at) and @given() == (old self).given()
+  claim every other: Int {
+    @holds(other) == (other != number and (old self).holds(other))
+  }
+
+  claim never panics
 
   Links { previous, next } = @links[number]
   if previous == nowhere { @head = next } else { @links[previous].next = next }
   if next == nowhere { @tail = previous } else { @links[next].previous = previous }
   @links[number] = unlinked(number)
   @count -= 1
+  @numbers = proof_only(@numbers.without(at))
 }
 
 // Adds a byte for each number given, which is 1 if it's in the order and 0 if not, and then the
@@ -104,4 +163,17 @@ internal fn Order.load(flags: [u8], listed: [u8]) -> Order? {
   }
 
   order
+}
+
+// The claims are written in these terms.
+
+spec fn link_to(numbers: [u32], at: Int) -> Int {
+  if 0 <= at < numbers.size { numbers[at] } else { max_numbers }
+}
+
+internal spec fn Order.holds(self, number: Int) -> Bool { @place_of(number) < @numbers.size }
+
+// Where a number is in the order, or the order's size if it isn't there.
+internal spec fn Order.place_of(self, number: Int) -> Int {
+  @numbers.find_where(each => each == number) else @numbers.size
 }

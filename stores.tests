@@ -18,6 +18,14 @@ fn Store.walk(self) -> List<u32> {
 
 fn Store.offsets(self) -> List<Size> { @walk().map(number => @read(number).start) }
 
+fn is_same(store: Store<Instruction>, other: Store<Instruction>) -> Bool {
+  store.bytes == other.bytes
+    and store.starts == other.starts
+    and store.padded_total == other.padded_total
+    and store.is_compact == other.is_compact
+    and store.save() == other.save()
+}
+
 test "a smaller replacement stays at its offset" {
   var store = Store<Instruction>.new()
   expect store.add(a()) == 0 and store.add(b()) == 1 and store.add(c()) == 2
@@ -70,7 +78,7 @@ test "a number that names no record is refused, and uses up no number" {
   expect store.add_before(number, a()) fails NoRecord { number }
   expect store.before(number) fails NoRecord { number }
   expect store.after(number) fails NoRecord { number }
-  expect store == before and store.add(a()) == 4
+  expect is_same(store, before) and store.add(a()) == 4
 }
 
 test "compacting puts the records in their order" {
@@ -106,7 +114,7 @@ fn load(saved: [u8]) -> Store<Instruction> { Store<Instruction>.load(saved) }
 test "a store saves the same bytes before and after compacting, and loads as it was" {
   var store = edited_store()
   saved = store.save()
-  expect store == edited_store() and not saved.contains("hot loop")
+  expect is_same(store, edited_store()) and not saved.contains("hot loop")
   store.compact()
   expect store.save() == saved
 
