@@ -200,12 +200,22 @@ inline fn is_one_record(bytes: [u8], shape: Shape) -> Bool {
 
 // Whether a record has zeros wherever `squeeze` would have written them.
 internal inline fn has_zero_padding(record: [u8], shape: Shape) -> Bool {
+  proved require is_whole(record, shape)
+  claim result == is_finished(record, shape)
+  claim never panics
+
   if not is_zeros(record[shape.fields_size..shape.counts_offset()]) { return false }
 
   var end = shape.finished_header_size()
   for array, item in shape.items {
+    invariant end == stated_end(record, shape, array)
+    invariant every earlier in 0..array { is_zeros_before(record, shape, earlier) }
+
+    prove stated_end(record, shape, array + 1) <= record.size
     size = headers.size(record, shape, array)
     next_end = item.end_after(end, size)
+    prove next_end == stated_end(record, shape, array + 1)
+    prove is_zeros(record[end..next_end - size]) == is_zeros_before(record, shape, array)
     if not is_zeros(record[end..next_end - size]) { return false }
     end = next_end
   }
@@ -245,6 +255,23 @@ internal spec fn is_true_of(reason: Malformed, bytes: [u8], shape: Shape, start:
 // Whether these bytes are one finished record, and nothing more.
 internal spec fn is_whole(record: [u8], shape: Shape) -> Bool {
   stated_size(record, shape) == record.size <= max_size
+}
+
+// Whether they also have zeros in all of their padding, as a record that was squeezed does.
+internal spec fn is_finished(record: [u8], shape: Shape) -> Bool {
+  opaque
+
+  claim if result { is_whole(record, shape) }
+
+  is_whole(record, shape)
+    and (every at in shape.fields_size..rounded_up(shape.fields_size, 4) { record[at] == 0 })
+    and every array in 0..shape.items.size { is_zeros_before(record, shape, array) }
+}
+
+// Whether there are only zeros between an array and whatever comes before it.
+spec fn is_zeros_before(record: [u8], shape: Shape, array: Int) -> Bool {
+  start = stated_end(record, shape, array + 1) - headers.array_size(record, shape, array)
+  every at in stated_end(record, shape, array)..start { at < record.size and record[at] == 0 }
 }
 
 // The size that a finished record's counts add up to.

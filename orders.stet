@@ -150,9 +150,13 @@ internal fn Order.save(self, edit saved: List<u8>) {
 // Reads the two parts that `save` adds. Returns none unless they name the same numbers, once each.
 internal fn Order.load(flags: [u8], listed: [u8]) -> Order? {
   require flags.size <= max_numbers, listed.size % 4 == 0
+  claim if result is some(order) { order.given() == flags.size }
+  claim never panics
 
   var order = Order.new(u32(flags.size))
   for at in 0..listed.size / 4 {
+    invariant order.given() == flags.size
+
     number = listed.load_le32(4 * at)
     if number >= flags.size or order.has(number) { return none }
     order.insert(number, before: none)

@@ -44,6 +44,10 @@ pub fn Store.save(self) -> List<u8> {
 
 // Makes a compact store from what `save` returned. The bytes may come from anywhere.
 pub fn Store.load(saved: [u8]) -> Store<L> fails Unloadable {
+  claim if succeeds { result.is_compact }
+  claim never panics
+  claim terminates
+
   if saved.size < flags_start { fail :cut_short }
   (given, count) = (Int(saved.load_le32(0)), Int(saved.load_le32(4)))
   order_start = flags_start + given
@@ -55,19 +59,50 @@ pub fn Store.load(saved: [u8]) -> Store<L> fails Unloadable {
 
   list = saved[list_start..]
   var starts = List<Size>.filled(given, 0), end = 0, next = order.first()
+  spec var records = List<List<u8>>()
   while next is some(number) {
+    spec done = records.size
+
+    invariant done <= order.numbers.size
+      and next == order.numbers.get(done)
+      and starts.size == given
+    invariant 0 <= end <= list.size and list[..end] == end_to_end(records, L.shape)
+    invariant are_finished(records, L.shape)
+    invariant are_stored(list[..end], L.shape, starts, order.numbers[..done], records)
+    decreases order.numbers.size - done
+
     starts[number] = padded(end, L.shape)
     end = end_of_next_record(list, L.shape, end)
+    spec records += [list[starts[number]..end]]
+    proof one_more_record(records, L.shape, done)
     next = order.after(number)
   }
 
+  proof end_to_end_size(records, L.shape)
   if end < list.size { fail :extra_bytes }
-  Store { bytes: list.list(), starts, order, padded_total: padded(end, L.shape), is_compact: true }
+  Store {
+    bytes: list.list(),
+    starts,
+    order,
+    padded_total: padded(end, L.shape),
+    is_compact: true,
+    records: proof_only(records),
+  }
 }
 
 // Checks the record that comes next after `end`, and returns where it ends. Stray bytes in the
 // padding are refused, since equal stores would otherwise compact and save differently.
 inline fn end_of_next_record(list: [u8], shape: Shape, end: Size) -> Size fails Unloadable {
+  require end <= list.size
+  spec aligned = rounded_up(end, shape.align)
+  claim if succeeds {
+    aligned <= result <= list.size
+      and list[end..aligned] == repeated_byte(0, aligned - end)
+      and finished.is_finished(list[aligned..result], shape)
+  }
+
+  claim never panics
+
   start = padded(end, shape)
   record = finished.record_at(list, shape, start) catch reason {
     fail if reason is :too_large { Unloadable.too_large } else { Unloadable.cut_short }

@@ -3,11 +3,11 @@
 // An edit never moves another record. It writes over the old record or after all the others, and
 // the gaps that it leaves stay until the store is compacted.
 
-part saving
+part saving, proofs/stores
 
 import ./finished
 import ./orders { Order, max_numbers }
-import ./shapes { Shape, align_up }
+import ./shapes { Shape, align_up, is_multiple, rounded_up }
 import ./trailing { Finished, Layout, Record }
 
 // No record has this number, because it was deleted or the number was never given.
@@ -42,33 +42,82 @@ pub type Store<L: Layout> {
   // The total of the records' sizes, with each one rounded up to the shape's alignment.
   padded_total: Size,
   is_compact: Bool,
+
+  // The bytes of each record, in their order. `read` is proved to return these.
+  records: ProofOnly<List<List<u8>>>,
 }
+  claim @starts.size == @order.given() and @records.size == @order.numbers.size
+  claim are_finished(@records, L.shape)
+  claim are_stored(@bytes, L.shape, @starts, @order.numbers, @records)
+  claim @padded_total == padded_sum(@records, L.shape) <= rounded_up(@bytes.size, L.shape.align)
+  claim if @is_compact { @bytes == end_to_end(@records, L.shape) }
 
 pub fn Store.new() -> Store<L> {
-  Store { bytes: [], starts: [], order: Order.new(), padded_total: 0, is_compact: true }
+  claim result.next_number() == 0 and result.records.size == 0 and result.is_compact
+  claim never panics
+
+  Store {
+    bytes: [],
+    starts: [],
+    order: Order.new(),
+    padded_total: 0,
+    is_compact: true,
+    records: proof_only([]),
+  }
 }
 
 // Returns how many records there are.
-pub inline fn Store.count(self) -> Size { @order.count }
+pub inline fn Store.count(self) -> Size {
+  claim result == @numbers().size
 
-pub inline fn Store.first(self) -> u32? { @order.first() }
+  @order.count
+}
 
-pub inline fn Store.last(self) -> u32? { @order.last() }
+pub inline fn Store.first(self) -> u32? {
+  claim result == @numbers().first()
+
+  @order.first()
+}
+
+pub inline fn Store.last(self) -> u32? {
+  claim result == @numbers().last()
+
+  @order.last()
+}
 
 // Returns the number of the record that comes before this one, or none if this is the first.
 pub inline fn Store.before(self, number: Int) -> u32? fails NoRecord {
+  claim succeeds == @has(number)
+  claim if succeeds { result == @numbers().get(@place_of(number) - 1) }
+  claim never panics
+
   @check(number)
   @order.before(number)
 }
 
 // Returns the number of the record that comes after this one, or none if this is the last.
 pub inline fn Store.after(self, number: Int) -> u32? fails NoRecord {
+  claim succeeds == @has(number)
+  claim if succeeds { result == @numbers().get(@place_of(number) + 1) }
+  claim never panics
+
   @check(number)
   @order.after(number)
 }
 
 // Returns a record without copying it. Its `start` is its offset in the store.
 pub inline fn Store.read(self, number: Int) -> Finished<L> fails NoRecord {
+  claim succeeds == @has(number)
+  claim if succeeds {
+    result.bytes == @record_of(number) and result.start == @start_of(number)
+  }
+
+  claim if succeeds {
+    result.start % L.shape.align == 0 and appears_at(@bytes, result.bytes, result.start)
+  }
+
+  claim never panics
+
   @check(number)
   @record(number)
 }
@@ -79,7 +128,11 @@ pub inline fn Store.size(self) -> Size { @bytes.size }
 // Returns how many bytes they'd take once compacted. That can be a little more than `size`, since
 // only the last record needs no padding after it.
 pub fn Store.compacted_size(self) -> Size {
+  claim result == @list().size
+  claim never panics
+
   last = @order.last() else return 0
+  proof end_to_end_size(@records, L.shape)
   size = @record(last).bytes.size
   @padded_total - padded(size, L.shape) + size
 }
@@ -87,6 +140,9 @@ pub fn Store.compacted_size(self) -> Size {
 // Returns the records as a plain list, for `Finished.each`. After any change but `add`, that needs
 // a call of `compact`.
 pub inline fn Store.as_list(self) -> [u8] fails NotCompacted {
+  claim succeeds == @is_compact
+  claim if succeeds { result == @list() }
+
   if not @is_compact { fail NotCompacted {} }
   @bytes
 }
@@ -94,29 +150,89 @@ pub inline fn Store.as_list(self) -> [u8] fails NotCompacted {
 // Adds a squeezed copy of a record, last in the order, and returns its number. Like every method
 // that can fail, it changes nothing if it does.
 pub fn Store.add(edit self, record: Record<L>) -> ignorable u32 fails OutOfNumbers {
+  claim fails == ((old self).next_number() == 0xffff_ffff)
+  claim if fails {
+    identical(self, old self)
+  } else {
+    @was_added_to(old self, old @records.size, result, record) and @is_compact == old @is_compact
+  }
+
+  claim never panics
+
   @insert(record, before: none)
 }
 
 // Does the same, and puts it just before another record.
 pub fn Store.add_before(edit self, number: Int, record: Record<L>) -> ignorable u32
     fails NoRecord | OutOfNumbers {
+  claim if not (old self).has(number) {
+    fails NoRecord(_)
+  } else if (old self).next_number() == 0xffff_ffff {
+    fails OutOfNumbers(_)
+  } else {
+    succeeds
+  }
+
+  claim if fails {
+    identical(self, old self)
+  } else {
+    @was_added_to(old self, (old self).place_of(number), result, record)
+  }
+
+  claim never panics
+
   @check(number)
   @insert(record, before: u32(number))
 }
 
 fn Store.insert(edit self, record: Record<L>, before: u32?) -> u32 fails OutOfNumbers {
+  proved require if before is some(other) { @has(other) }
+  spec at = if before is some(other) { (old self).place_of(other) } else { old @records.size }
+  claim fails == ((old self).next_number() == max_numbers)
+  claim if fails {
+    identical(self, old self)
+  } else {
+    @was_added_to(old self, at, result, record)
+      and @is_compact == (old @is_compact and before is none)
+  }
+
+  claim never panics
+
   number = @order.give() else fail OutOfNumbers {}
   @order.insert(number, before)
   start = record.finish(edit @bytes)
   @starts.push(start)
   @padded_total += padded(@bytes.size - start, L.shape)
   if before is not none { @is_compact = false }
+  @records = proof_only(@records[..at] + [record.squeezed()] + @records[at..])
+  proof {
+    finished.squeezed_is_finished(record.raw_block(), L.shape)
+    shapes.padding_is_relative(start, record.squeezed().size, L.shape.align)
+  }
+
   number
 }
 
 // Puts a squeezed copy of a record in place of another, with the same number and place in the
 // order. It has the same offset too, unless it's larger.
 pub fn Store.replace(edit self, number: Int, record: Record<L>) fails NoRecord {
+  spec at = (old self).place_of(number)
+  claim succeeds == (old self).has(number)
+  claim if fails {
+    identical(self, old self)
+  } else {
+    @numbers() == (old self).numbers()
+      and @next_number() == (old self).next_number()
+      and @records == (old @records).with_item_at(at, record.squeezed())
+      and @moved_only(old self, number)
+  }
+
+  claim if record.squeezed().size <= (old self).record_of(number).size {
+    @start_of(number) == (old self).start_of(number) and @size() == (old self).size()
+  }
+
+  claim never panics
+
   (old_size, new_size) = (@read(number).bytes.size, record.finished_size())
   if new_size <= old_size {
     record.finish_over(edit @bytes[@starts[number]..])
@@ -126,31 +242,66 @@ pub fn Store.replace(edit self, number: Int, record: Record<L>) fails NoRecord {
 
   @padded_total += padded(new_size, L.shape) - padded(old_size, L.shape)
   @is_compact = false
+  @records = proof_only(@records.with_item_at(at, record.squeezed()))
+  proof finished.squeezed_is_finished(record.raw_block(), L.shape)
 }
 
 // Deletes a record. Its number is never given again.
 pub fn Store.delete(edit self, number: Int) fails NoRecord {
+  spec at = (old self).place_of(number)
+  claim succeeds == (old self).has(number)
+  claim if fails {
+    identical(self, old self)
+  } else {
+    @numbers() == (old self).numbers().without(at)
+      and @next_number() == (old self).next_number()
+      and @records == (old @records).without(at)
+      and @moved_only(old self, number)
+  }
+
+  claim never panics
+
   size = @read(number).bytes.size
   @order.remove(u32(number))
   @padded_total -= padded(size, L.shape)
   @is_compact = false
+  @records = proof_only(@records.without(at))
 }
 
 // Closes the gaps, and puts the records' bytes in their order. It copies them to a new list, and
 // frees the old one.
 pub fn Store.compact(edit self) {
+  claim @is_compact and @bytes == (old self).list() and @agrees_with(old self)
+  claim never panics
+  claim terminates
+
   if @is_compact { return }
 
   var list = List<u8>(), next = @order.first()
   list.reserve_exact(@compacted_size())
+  spec var done = 0
   while next is some(number) {
+    invariant 0 <= done <= @records.size and next == @order.numbers.get(done)
+    invariant list == end_to_end(@records[..done], L.shape) and @starts.size == old @starts.size
+    invariant are_stored(list, L.shape, @starts, @order.numbers[..done], @records[..done])
+    invariant every at in done..@records.size {
+      @starts[@order.numbers[at]] == (old @starts)[@order.numbers[at]]
+    }
+
+    decreases @records.size - done
+
+    proof finished.whole_record_is_found(@bytes, L.shape, @starts[number], @records[done])
     record = stored_at(@bytes, L.shape, @starts[number])
+    prove record == @records[done]
     list.grow_to(padded(list.size, L.shape), 0)
     @starts[number] = list.size
     list.extend(record)
     next = @order.after(number)
+    proof one_more_record(@records, L.shape, done)
+    spec done += 1
   }
 
+  proof end_to_end_size(@records, L.shape)
   @bytes = list
   @is_compact = true
 }
@@ -161,7 +312,10 @@ inline fn Store.check(self, number: Int) fails NoRecord {
 
 inline fn Store.record(self, number: Int) -> Finished<L> {
   require @order.has(number)
+  claim result.bytes == @record_of(number) and result.start == @start_of(number)
+  claim never panics
 
+  proof finished.whole_record_is_found(@bytes, L.shape, @starts[number], @record_of(number))
   Finished<L>.at(@bytes, @starts[number]) catch _ { panic("a store holds only whole records") }
 }
 
@@ -172,3 +326,89 @@ inline fn stored_at(bytes: [u8], shape: Shape, start: Size) -> [u8] {
 }
 
 inline fn padded(size: Size, shape: Shape) -> Size { align_up(size, shape.align) }
+
+// The claims are written in these terms.
+
+internal spec fn Store.next_number(self) -> Int { @starts.size }
+
+internal spec fn Store.numbers(self) -> [u32] { @order.numbers }
+
+internal spec fn Store.has(self, number: Int) -> Bool { @order.holds(number) }
+
+internal spec fn Store.place_of(self, number: Int) -> Int { @order.place_of(number) }
+
+internal spec fn Store.record_of(self, number: Int) -> [u8] {
+  if @has(number) { @records[@place_of(number)] } else { [] }
+}
+
+internal spec fn Store.start_of(self, number: Int) -> Int { @starts.get(number) else 0 }
+
+internal spec fn Store.list(self) -> [u8] { end_to_end(@records, L.shape) }
+
+// Whether two stores have the same records, numbers, order and next number.
+internal spec fn Store.agrees_with(self, other: Store<L>) -> Bool {
+  @records == other.records
+    and @numbers() == other.numbers()
+    and @next_number() == other.next_number()
+}
+
+// Whether this is the store `before`, with a record added at a place under the next number.
+spec fn Store.was_added_to(
+  self,
+  before: Store<L>,
+  at: Int,
+  number: u32,
+  record: Record<L>,
+) -> Bool {
+  0 <= at <= before.records.size
+    and number == before.next_number()
+    and @next_number() == number + 1
+    and @numbers() == before.numbers()[..at] + [number] + before.numbers()[at..]
+    and @records == before.records[..at] + [record.squeezed()] + before.records[at..]
+    and @moved_only(before, number)
+}
+
+// Whether every other record has the offset that it had.
+spec fn Store.moved_only(self, before: Store<L>, number: Int) -> Bool {
+  every other in 0..before.next_number() {
+    other == number or @start_of(other) == before.start_of(other)
+  }
+}
+
+// The list that finishing each of these records in turn would give.
+spec fn end_to_end(records: [List<u8>], shape: Shape) -> [u8] {
+  last = records.last() else return []
+  before = end_to_end(records[..records.size - 1], shape)
+  before + repeated_byte(0, rounded_up(before.size, shape.align) - before.size) + last
+}
+
+spec fn padded_sum(records: [List<u8>], shape: Shape) -> Int {
+  records.sum(record => rounded_up(record.size, shape.align))
+}
+
+spec fn are_finished(records: [List<u8>], shape: Shape) -> Bool {
+  every record in records { finished.is_finished(record, shape) }
+}
+
+// Whether each record is at the aligned start that its number has, and overlaps no other.
+spec fn are_stored(
+  bytes: [u8],
+  shape: Shape,
+  starts: [Size],
+  numbers: [u32],
+  records: [List<u8>],
+) -> Bool {
+  numbers.size == records.size
+    and (every at, number in numbers {
+      number < starts.size
+        and is_multiple(starts[number], shape.align)
+        and appears_at(bytes, records[at], starts[number])
+    })
+    and every a in 0..numbers.size {
+      every b in 0..numbers.size {
+        a == b
+          or starts[numbers[a]] + records[a].size <= starts[numbers[b]]
+          or starts[numbers[b]] + records[b].size <= starts[numbers[a]]
+      }
+    }
+}

@@ -267,10 +267,19 @@ pub fn Record.finish(self, edit bytes: List<u8>) -> ignorable Size {
 }
 
 // Returns how many bytes a squeezed copy of the record has.
-internal inline fn Record.finished_size(self) -> Size { finished.squeezed_size(@block, L.shape) }
+internal inline fn Record.finished_size(self) -> Size {
+  claim result == @squeezed().size <= max_size
+  claim never panics
+
+  finished.squeezed_size(@block, L.shape)
+}
 
 // Writes a squeezed copy of the record over the first bytes of a target that has room for it.
 internal inline fn Record.finish_over(self, edit target: [u8]) {
+  proved require @squeezed().size <= target.size
+  claim target == @squeezed() + (old target)[@squeezed().size..]
+  claim never panics
+
   _ = finished.squeeze(@block, edit target, L.shape) catch _ { panic("the target has room") }
 }
 

@@ -76,3 +76,30 @@ internal proof fn squeezed_reads_back(block: [u8], bytes: [u8], shape: Shape, ar
   prove end == stated_end(block, shape, array + 1)
   later_arrays_only_add(block, shape, array + 1, shape.items.size)
 }
+
+internal proof fn squeezed_is_finished(block: [u8], shape: Shape) {
+  require headers.is_sound(block, shape)
+
+  spec record = squeezed(block, shape)
+  claim is_finished(record, shape)
+
+  squeezed_reads_back(block, record, shape, 0)
+  later_arrays_only_add(block, shape, 0, shape.items.size)
+  headers.counts_decide_sizes(block, record, shape, shape.counts_end())
+  prove every array in 0..shape.items.size { is_zeros_before(record, shape, array) } by {
+    squeeze_one_more(block, shape, array)
+    later_arrays_only_add(block, shape, array + 1, shape.items.size)
+    prove stated_end(record, shape, array) == stated_end(block, shape, array)
+    prove stated_end(record, shape, array + 1) == stated_end(block, shape, array + 1)
+    prove headers.array_size(record, shape, array) == headers.array_size(block, shape, array)
+  }
+}
+
+// A whole record is found wherever it's stored at an aligned start.
+internal proof fn whole_record_is_found(bytes: [u8], shape: Shape, start: Size, record: [u8]) {
+  require is_whole(record, shape), appears_at(bytes, record, start)
+  require shapes.is_multiple(start, shape.align)
+  claim holds_record(bytes, shape, start) and stated_size(bytes[start..], shape) == record.size
+
+  headers.counts_decide_sizes(record, bytes[start..], shape, shape.counts_end())
+}
