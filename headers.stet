@@ -132,7 +132,7 @@ internal spec fn stated_start(block: [u8], shape: Shape, array: Int) -> Int {
 }
 
 // The little-endian u32 at an offset.
-spec fn word_at(block: [u8], at: Int) -> Int {
+internal spec fn word_at(block: [u8], at: Int) -> Int {
   opaque
 
   claim 0 <= result <= max_size

@@ -1,6 +1,8 @@
 // Gives out numbers, and keeps some of them in an order. It's a doubly linked list that takes 8
 // bytes for each number given.
 
+import ./headers { word_at }
+
 // How many numbers can be given. That leaves one u32 over, for a link that leads nowhere.
 pub const max_numbers = 0xffff_ffff
 
@@ -18,7 +20,7 @@ internal type Order {
   // The order as a plain list, which the claims are written in terms of.
   pub readonly numbers: ProofOnly<List<u32>>,
 }
-  claim @count == @numbers.size and @links.size <= max_numbers
+  claim @count == @numbers.size <= @links.size <= max_numbers
   claim every later in 0..@numbers.size {
     every earlier in 0..later { @numbers[earlier] != @numbers[later] }
   }
@@ -107,7 +109,6 @@ internal fn Order.insert(edit self, number: u32, before: u32?) {
 
   claim never panics
 
-  proof pigeonhole_in_range(@numbers, each => each, 0, @links.size)
   next = before else nowhere
   previous = if next == nowhere { @tail } else { @links[next].previous }
   @links[number] = Links { previous, next }
@@ -115,6 +116,7 @@ internal fn Order.insert(edit self, number: u32, before: u32?) {
   if next == nowhere { @tail = number } else { @links[next].previous = number }
   @count += 1
   @numbers = proof_only(@numbers[..at] + [number] + @numbers[at..])
+  proof pigeonhole_in_range(@numbers, each => each, 0, @links.size)
 }
 
 internal fn Order.remove(edit self, number: u32) {
@@ -138,31 +140,62 @@ internal fn Order.remove(edit self, number: u32) {
 // Adds a byte for each number given, which is 1 if it's in the order and 0 if not, and then the
 // order itself, as u32s.
 internal fn Order.save(self, edit saved: List<u8>) {
-  for number in 0..@given() { saved.push(u8(@has(number))) }
+  spec start = old saved.size
+  spec listed_start = start + @given()
+  claim (old saved).is_prefix_of(saved) and saved.size == listed_start + 4 * @count
+  claim @is_saved_as(saved[start..listed_start], saved[listed_start..])
+  claim never panics
+
+  for number in 0..@given() {
+    invariant (old saved).is_prefix_of(saved) and saved.size == start + number
+    invariant every earlier in 0..number { saved[start + earlier] == @flag_of(earlier) }
+
+    saved.push(u8(@has(number)))
+  }
 
   var next = @first()
+  spec flagged = saved
+  spec var done = 0
   while next is some(number) {
+    invariant 0 <= done <= @count and next == @numbers.get(done)
+    invariant flagged.is_prefix_of(saved) and saved.size == listed_start + 4 * done
+    invariant every at in 0..done { word_at(saved[listed_start..], 4 * at) == @numbers[at] }
+    decreases @count - done
+
     saved.put_le32(number)
     next = @after(number)
+    spec done += 1
   }
 }
 
 // Reads the two parts that `save` adds. Returns none unless they name the same numbers, once each.
 internal fn Order.load(flags: [u8], listed: [u8]) -> Order? {
   require flags.size <= max_numbers, listed.size % 4 == 0
-  claim if result is some(order) { order.given() == flags.size }
+  claim if result is some(order) { order.is_saved_as(flags, listed) }
+  claim every original: Order {
+    if original.is_saved_as(flags, listed) { result is not none }
+  }
+
   claim never panics
 
   var order = Order.new(u32(flags.size))
   for at in 0..listed.size / 4 {
-    invariant order.given() == flags.size
+    invariant order.given() == flags.size and order.numbers.size == at
+    invariant every earlier in 0..at { word_at(listed, 4 * earlier) == order.numbers[earlier] }
 
     number = listed.load_le32(4 * at)
+    prove number == word_at(listed, 4 * at)
     if number >= flags.size or order.has(number) { return none }
     order.insert(number, before: none)
   }
 
+  prove every original: Order {
+    if original.is_saved_as(flags, listed) { original.numbers == order.numbers }
+  }
+
   for number, flag in flags {
+    invariant every earlier in 0..number { flags[earlier] == order.flag_of(earlier) }
+
     if flag != u8(order.has(number)) { return none }
   }
 
@@ -180,4 +213,15 @@ internal spec fn Order.holds(self, number: Int) -> Bool { @place_of(number) < @n
 // Where a number is in the order, or the order's size if it isn't there.
 internal spec fn Order.place_of(self, number: Int) -> Int {
   @numbers.find_where(each => each == number) else @numbers.size
+}
+
+internal spec fn Order.is_saved_as(self, flags: [u8], listed: [u8]) -> Bool {
+  flags.size == @links.size
+    and listed.size == 4 * @numbers.size
+    and (every number, flag in flags { flag == @flag_of(number) })
+    and every at, number in @numbers { word_at(listed, 4 * at) == number }
+}
+
+spec fn Order.flag_of(self, number: Int) -> Int {
+  if @holds(number) { 1 } else { 0 }
 }

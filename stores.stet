@@ -6,6 +6,7 @@
 part saving, proofs/stores
 
 import ./finished
+import ./headers { word_at }
 import ./orders { Order, max_numbers }
 import ./shapes { Shape, align_up, is_multiple, rounded_up }
 import ./trailing { Finished, Layout, Record }

@@ -26,3 +26,53 @@ proof fn end_to_end_size(records: [List<u8>], shape: Shape) {
   end_to_end_size(earlier, shape)
   shapes.padding_is_relative(padded_sum(earlier, shape), last.size, shape.align)
 }
+
+proof fn later_records_only_add(records: [List<u8>], shape: Shape, fewer: Int) {
+  require 0 <= fewer <= records.size
+  decreases records.size - fewer
+  claim end_to_end(records[..fewer], shape).is_prefix_of(end_to_end(records, shape))
+
+  if fewer == records.size { return }
+  one_more_record(records, shape, fewer)
+  later_records_only_add(records, shape, fewer + 1)
+}
+
+// Each record of a list is found after those before it, and its counts give its size.
+proof fn record_is_in_list(records: [List<u8>], shape: Shape, at: Int, list: [u8]) {
+  require are_finished(records, shape), 0 <= at < records.size
+  require end_to_end(records, shape).is_prefix_of(list)
+
+  spec end = end_to_end(records[..at], shape).size
+  spec start = rounded_up(end, shape.align)
+  claim appears_at(list, records[at], start) and list[end..start] == repeated_byte(0, start - end)
+  claim finished.stated_size(list[start..], shape) == records[at].size
+
+  one_more_record(records, shape, at)
+  later_records_only_add(records, shape, at + 1)
+  headers.counts_decide_sizes(records[at], list[start..], shape, shape.counts_end())
+}
+
+// There's only one way to divide a list into records.
+proof fn list_decides_records(first: [List<u8>], all: [List<u8>], shape: Shape) {
+  require are_finished(first, shape), are_finished(all, shape), first.size <= all.size
+  require end_to_end(first, shape).is_prefix_of(end_to_end(all, shape))
+  decreases first.size
+  claim first == all[..first.size]
+
+  if first.size == 0 { return }
+  last = first.size - 1
+  later_records_only_add(first, shape, last)
+  list_decides_records(first[..last], all, shape)
+  record_is_in_list(first, shape, last, end_to_end(all, shape))
+  record_is_in_list(all, shape, last, end_to_end(all, shape))
+  prove first[last] == all[last]
+}
+
+proof fn next_record_is_there(first: [List<u8>], all: [List<u8>], shape: Shape) {
+  require are_finished(first, shape), are_finished(all, shape), first.size < all.size
+  require end_to_end(first, shape).is_prefix_of(end_to_end(all, shape))
+  claim has_record_after(end_to_end(all, shape), shape, end_to_end(first, shape).size)
+
+  list_decides_records(first, all, shape)
+  record_is_in_list(all, shape, first.size, end_to_end(all, shape))
+}
