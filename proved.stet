@@ -6,6 +6,7 @@ import ./blocks { NeedsBlock }
 import ./finished { Malformed }
 import ./headers
 import ./shapes { Shape }
+import ./stores { NoRecord, OutOfNumbers, Store, Unloadable }
 import ./trailing { Finished, Layout, Record, TooLarge }
 
 // The arrays that a caller is lent are aligned, inside the block, and apart from the header and
@@ -300,4 +301,92 @@ pub fn walk_in_order<L: Layout>(bytes: [u8]) -> Bool {
 fn is_record<L: Layout>(bytes: [u8], start: Size) -> Bool {
   _ = Finished<L>.at(bytes, start) catch _ { return false }
   true
+}
+
+// What a store saves is accepted, and has the same records, numbers, order and next number.
+pub fn save_then_load<L: Layout>(store: Store<L>) -> Store<L> fails Unloadable {
+  claim succeeds and result.agrees_with(store)
+
+  saved = store.save()
+  loaded = Store<L>.load(saved)
+  proof stores.saved_form_is_unambiguous(loaded, saved, store, saved)
+  loaded
+}
+
+// Stores that agree in those four save the same bytes, whatever their history.
+pub fn equal_stores_save_alike<L: Layout>(a: Store<L>, b: Store<L>) -> Bool {
+  claim result == a.agrees_with(b)
+
+  (saved_a, saved_b) = (a.save(), b.save())
+  proof if a.agrees_with(b) { stores.saved_form_is_unique(a, saved_a, b, saved_b) }
+  proof if saved_a == saved_b { stores.saved_form_is_unambiguous(a, saved_a, b, saved_b) }
+  saved_a == saved_b
+}
+
+// Saved bytes are refused if they're cut short anywhere, or have anything after their end.
+pub fn load_wrong_length<L: Layout>(store: Store<L>, size: Size, extra: [u8]) -> Bool {
+  claim result
+
+  saved = store.save()
+  if size == saved.size or size > saved.size + extra.size { return true }
+  longer = copy saved + extra
+  changed = longer[..size]
+  loaded = Store<L>.load(changed) catch _ { return true }
+  proof if size < saved.size {
+    stores.saved_form_is_unambiguous(loaded, changed, store, saved)
+  } else {
+    stores.saved_form_is_unambiguous(store, saved, loaded, changed)
+  }
+
+  false
+}
+
+pub type StoreChange = add | add_before(Int) | replace(Int) | delete(Int) | compact | save_and_load
+
+// Unless it's deleted or replaced, a record reads the same after any change, whether or not that
+// was refused. It also stays ahead of any other record that it was ahead of.
+pub fn change_other_records<L: Layout>(
+  edit store: Store<L>,
+  change: StoreChange,
+  record: Record<L>,
+  number: Int,
+  later: Int,
+) fails NoRecord | OutOfNumbers | Unloadable {
+  spec before = old store
+  claim if before.has(number) and change != :delete(number) {
+    store.has(number)
+      and store.record_of(number)
+        == if change == :replace(number) { record.squeezed() } else { before.record_of(number) }
+  }
+
+  claim if store.has(number) and store.has(later) and before.has(number) and before.has(later) {
+    (store.place_of(number) < store.place_of(later))
+      == (before.place_of(number) < before.place_of(later))
+  }
+
+  // A number that was deleted never names a record again.
+  claim if number < before.next_number() and not before.has(number) { not store.has(number) }
+  claim store.next_number() >= before.next_number()
+
+  match change {
+    :add => store.add(record)
+    :add_before(other) => store.add_before(other, record)
+    :replace(other) => store.replace(other, record)
+    :delete(other) => store.delete(other)
+    :compact => store.compact()
+    :save_and_load => store = save_then_load(store)
+  }
+}
+
+// Adding at the end of a compact store gives the list that finishing the record onto its list
+// would. So a store's list is always the one that finishing each record in turn gives.
+pub fn add_like_finish<L: Layout>(edit store: Store<L>, record: Record<L>) -> Bool
+    fails OutOfNumbers | stores.NotCompacted {
+  claim fails OutOfNumbers(_) or (succeeds and result)
+
+  store.compact()
+  var list = store.as_list().list()
+  record.finish(edit list)
+  store.add(record)
+  store.as_list() == list and store.compacted_size() == list.size
 }

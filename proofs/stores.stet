@@ -76,3 +76,43 @@ proof fn next_record_is_there(first: [List<u8>], all: [List<u8>], shape: Shape) 
   list_decides_records(first, all, shape)
   record_is_in_list(all, shape, first.size, end_to_end(all, shape))
 }
+
+// No saved store is the beginning of another, and no two different stores are saved alike.
+internal proof fn saved_form_is_unambiguous<L: Layout>(
+  a: Store<L>,
+  saved_a: [u8],
+  b: Store<L>,
+  saved_b: [u8],
+) {
+  require a.is_saved_as(saved_a), b.is_saved_as(saved_b), saved_a.is_prefix_of(saved_b)
+  claim a.agrees_with(b) and saved_a.size == saved_b.size
+
+  prove a.next_number() == b.next_number() and a.records.size == b.records.size
+
+  order_start = 8 + a.next_number()
+  list_start = order_start + 4 * a.records.size
+  prove saved_a[order_start..list_start] == saved_b[order_start..list_start]
+  prove a.numbers() == b.numbers()
+  list_decides_records(a.records, b.records, L.shape)
+}
+
+internal proof fn saved_form_is_unique<L: Layout>(
+  a: Store<L>,
+  saved_a: [u8],
+  b: Store<L>,
+  saved_b: [u8],
+) {
+  require a.is_saved_as(saved_a), b.is_saved_as(saved_b), a.agrees_with(b)
+  claim saved_a == saved_b
+
+  order_start = 8 + a.next_number()
+  list_start = order_start + 4 * a.records.size
+  (listed_a, listed_b) = (saved_a[order_start..list_start], saved_b[order_start..list_start])
+  prove saved_a[..8] == saved_b[..8]
+  prove saved_a[8..order_start] == saved_b[8..order_start]
+  prove every at in 0..listed_a.size { listed_a[at] == listed_b[at] } by {
+    place = at / 4
+    prove a.numbers()[place] == b.numbers()[place]
+    prove word_at(listed_a, 4 * place) == word_at(listed_b, 4 * place)
+  }
+}
