@@ -390,3 +390,18 @@ pub fn add_like_finish<L: Layout>(edit store: Store<L>, record: Record<L>) -> Bo
   store.add(record)
   store.as_list() == list and store.compacted_size() == list.size
 }
+
+// Each record in a store, even one that was loaded, has just the bytes that finishing it gives.
+pub fn reopen_from_store<L: Layout>(store: Store<L>, number: Int, edit record: Record<L>)
+    fails NoRecord | TooLarge {
+  claim if succeeds { record.squeezed() == store.record_of(number) }
+
+  stored = store.read(number)
+  record.reopen(stored)
+  proof finished.reopened_squeezes_alike(
+    stored.bytes,
+    record.raw_block(),
+    L.shape,
+    L.shape.items.size,
+  )
+}

@@ -103,3 +103,16 @@ internal proof fn whole_record_is_found(bytes: [u8], shape: Shape, start: Size, 
 
   headers.counts_decide_sizes(record, bytes[start..], shape, shape.counts_end())
 }
+
+internal proof fn reopened_squeezes_alike(record: [u8], block: [u8], shape: Shape, arrays: Size) {
+  require is_finished(record, shape), is_reopened(record, block, shape), arrays <= shape.items.size
+  decreases arrays
+  claim squeezed_before(block, shape, arrays) == record[..stated_end(record, shape, arrays)]
+
+  headers.counts_decide_bytes(record, block, shape)
+  headers.counts_decide_sizes(record, block, shape, shape.counts_end())
+  if arrays == 0 { return }
+  reopened_squeezes_alike(record, block, shape, arrays - 1)
+  squeeze_one_more(block, shape, arrays - 1)
+  prove is_zeros_before(record, shape, arrays - 1)
+}
