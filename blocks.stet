@@ -295,7 +295,6 @@ internal inline fn fill_array(edit block: [u8], shape: Shape, array: Size, bytes
   kept = bytes.first_items(room.size)
   room[..kept.size].copy_from(kept)
   room[kept.size..].fill(0)
-  proof headers.items_were_written(old block, block, shape, array)
 }
 
 // Returns the size of the smallest block that would hold the record if `array` had new_count items.

@@ -215,7 +215,6 @@ internal inline fn has_zero_padding(record: [u8], shape: Shape) -> Bool {
     size = headers.size(record, shape, array)
     next_end = item.end_after(end, size)
     prove next_end == stated_end(record, shape, array + 1)
-    prove is_zeros(record[end..next_end - size]) == is_zeros_before(record, shape, array)
     if not is_zeros(record[end..next_end - size]) { return false }
     end = next_end
   }

@@ -147,7 +147,6 @@ internal fn Order.save(self, edit saved: List<u8>) {
   claim never panics
 
   for number in 0..@given() {
-    invariant (old saved).is_prefix_of(saved) and saved.size == start + number
     invariant every earlier in 0..number { saved[start + earlier] == @flag_of(earlier) }
 
     saved.push(u8(@has(number)))

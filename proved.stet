@@ -233,8 +233,6 @@ pub fn reopen_then_finish<L: Layout>(
   start = record.finish(edit bytes)
   proof finished.squeezed_reads_back(record.raw_block(), bytes[start..], L.shape, array.index())
   again = Finished<L>.at(bytes, start)
-  proof finished.squeezed_reads_back(record.raw_block(), again.bytes, L.shape, array.index())
-  prove original.items(array) == finished.stated_items(original.bytes, L.shape, array.index())
 
   again.fields() == original.fields()
     and again.count(array) == original.count(array)

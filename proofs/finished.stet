@@ -87,7 +87,6 @@ internal proof fn squeezed_is_finished(block: [u8], shape: Shape) {
   later_arrays_only_add(block, shape, 0, shape.items.size)
   headers.counts_decide_sizes(block, record, shape, shape.counts_end())
   prove every array in 0..shape.items.size { is_zeros_before(record, shape, array) } by {
-    squeeze_one_more(block, shape, array)
     later_arrays_only_add(block, shape, array + 1, shape.items.size)
     prove stated_end(record, shape, array) == stated_end(block, shape, array)
     prove stated_end(record, shape, array + 1) == stated_end(block, shape, array + 1)
@@ -110,9 +109,6 @@ internal proof fn reopened_squeezes_alike(record: [u8], block: [u8], shape: Shap
   claim squeezed_before(block, shape, arrays) == record[..stated_end(record, shape, arrays)]
 
   headers.counts_decide_bytes(record, block, shape)
-  headers.counts_decide_sizes(record, block, shape, shape.counts_end())
   if arrays == 0 { return }
   reopened_squeezes_alike(record, block, shape, arrays - 1)
-  squeeze_one_more(block, shape, arrays - 1)
-  prove is_zeros_before(record, shape, arrays - 1)
 }

@@ -7,8 +7,6 @@ proof fn one_more_record(records: [List<u8>], shape: Shape, done: Int) {
   spec before = end_to_end(records[..done], shape)
   claim end_to_end(records[..done + 1], shape)
     == before + repeated_byte(0, rounded_up(before.size, shape.align) - before.size) + records[done]
-
-  prove records[..done + 1][..done] == records[..done]
 }
 
 // Every record but the last is followed by its padding.
@@ -33,7 +31,6 @@ proof fn later_records_only_add(records: [List<u8>], shape: Shape, fewer: Int) {
   claim end_to_end(records[..fewer], shape).is_prefix_of(end_to_end(records, shape))
 
   if fewer == records.size { return }
-  one_more_record(records, shape, fewer)
   later_records_only_add(records, shape, fewer + 1)
 }
 
@@ -47,7 +44,6 @@ proof fn record_is_in_list(records: [List<u8>], shape: Shape, at: Int, list: [u8
   claim appears_at(list, records[at], start) and list[end..start] == repeated_byte(0, start - end)
   claim finished.stated_size(list[start..], shape) == records[at].size
 
-  one_more_record(records, shape, at)
   later_records_only_add(records, shape, at + 1)
   headers.counts_decide_sizes(records[at], list[start..], shape, shape.counts_end())
 }
@@ -61,11 +57,9 @@ proof fn list_decides_records(first: [List<u8>], all: [List<u8>], shape: Shape) 
 
   if first.size == 0 { return }
   last = first.size - 1
-  later_records_only_add(first, shape, last)
   list_decides_records(first[..last], all, shape)
   record_is_in_list(first, shape, last, end_to_end(all, shape))
   record_is_in_list(all, shape, last, end_to_end(all, shape))
-  prove first[last] == all[last]
 }
 
 proof fn next_record_is_there(first: [List<u8>], all: [List<u8>], shape: Shape) {
@@ -87,12 +81,6 @@ internal proof fn saved_form_is_unambiguous<L: Layout>(
   require a.is_saved_as(saved_a), b.is_saved_as(saved_b), saved_a.is_prefix_of(saved_b)
   claim a.agrees_with(b) and saved_a.size == saved_b.size
 
-  prove a.next_number() == b.next_number() and a.records.size == b.records.size
-
-  order_start = 8 + a.next_number()
-  list_start = order_start + 4 * a.records.size
-  prove saved_a[order_start..list_start] == saved_b[order_start..list_start]
-  prove a.numbers() == b.numbers()
   list_decides_records(a.records, b.records, L.shape)
 }
 
@@ -109,10 +97,8 @@ internal proof fn saved_form_is_unique<L: Layout>(
   list_start = order_start + 4 * a.records.size
   (listed_a, listed_b) = (saved_a[order_start..list_start], saved_b[order_start..list_start])
   prove saved_a[..8] == saved_b[..8]
-  prove saved_a[8..order_start] == saved_b[8..order_start]
   prove every at in 0..listed_a.size { listed_a[at] == listed_b[at] } by {
     place = at / 4
-    prove a.numbers()[place] == b.numbers()[place]
     prove word_at(listed_a, 4 * place) == word_at(listed_b, 4 * place)
   }
 }
