@@ -160,10 +160,24 @@ These hold for every shape, alignment and count. The rules about several calls a
 - The check of a stored record accepts exactly those whose start is aligned and whose counts fit both the bytes and the limit, and the reason that it gives for refusing one is true. Each array of an accepted record is aligned, and lies inside the record, after the header and the arrays before it.
 - `Finished.each` visits the record at 0, and then the one at the next aligned offset after each, once and in order. It succeeds when that offset is at or past the end of the bytes, and fails where the check does. That's proved with a closure that watches the order.
 
+**Reopening**
+- After `finished.reopen` or `Record.reopen`, the record is intact, and has the finished one's fields, counts and items. Finishing it again gives the same fields and items, and for a record from a store, the same bytes.
+- `finished.reopen` fails exactly when the arrays can't fit. It then names the smallest block that would do, or says `TooLarge`. A Record fails exactly in that last case, keeps its block if they fit, and otherwise gets a larger one as it does when it grows. A call that fails changes no byte.
+
+**Stores**
+- A store behaves like a plain list of numbered records. `add`, `add_before`, `replace` and `delete` make just that change to the list, and `count`, `first`, `last`, `before`, `after` and `read` give what's in it. What `read` returns is aligned, and overlaps no other record.
+- Until it's deleted, a number names the record that was last put there, and keeps its order among the others, through any change, compacting, saving and loading. Each addition gets the next number, and a deleted number never names a record again.
+- A call that takes a number is refused for it exactly when it names no record. An addition is otherwise refused exactly when 2^32 - 1 numbers have been given. No test goes that far, since it would take 64 GiB. A call that fails leaves the store as it was.
+- Adding, replacing and deleting change no other record's offset, and a replacement that's no larger keeps its own.
+- After `compact` or `load`, or with only `add` since those or `new`, `as_list` succeeds. Whenever it does, it returns the bytes that finishing each record in order would give. `compacted_size` is always the size of those bytes.
+- `save` writes the form that's described above, and two stores save the same bytes exactly when they have the same records, numbers, order and next number.
+- `load` accepts exactly the bytes that are some store's saved form, and gives a store that agrees with it in those four, and of which all of this is true. It refuses a saved store that's cut short anywhere, or has anything after its end.
+
 **Panics and memory**
 - Whatever the stored bytes are, the check never panics, and nor does any lookup in a record that it accepted. `Finished.each` comes to an end without a panic, which is proved with a closure that does nothing.
 - A Shape's `new`, `block_size` and `finished_size`, `blocks.init`, `blocks.resize`, `blocks.resize_into`, `finished.squeeze`, and a Record's `new`, lookups, changes and `finish` never panic, apart from the mistakes that are checked at run time.
-- `blocks.resize`, `blocks.resize_into` and `finished.squeeze` never allocate.
+- Nor do `finished.reopen` and `Record.reopen`, or a Store's `new`, `read`, `before`, `after`, `compacted_size`, changes and `save`. Whatever the bytes are, `load` comes to an end without a panic.
+- `blocks.resize`, `blocks.resize_into`, `finished.squeeze` and `finished.reopen` never allocate.
 
 **Where the proofs stop**
 - They take it that your Layout's `index` returns. Nothing checks that it gives each array a different position.
@@ -172,10 +186,12 @@ These hold for every shape, alignment and count. The rules about several calls a
 
 ## What's only tested
 - That `Finished.each` stops when your closure fails.
-- Which reason a `Malformed` gives when more than one is true.
+- Which reason a `Malformed` gives when more than one is true, which reason an `Unloadable` gives, and which number a `NoRecord` names.
+- How long a store's calls take. test/million.stet edits, saves and loads a million records, which takes about 0.2 s. The 16 bytes for each number were measured by hand.
+- That `load` takes time and memory in proportion to its bytes. It checks their length before it allocates, and then takes at most 16 bytes for each of them.
 - How the spare room is shared out, so that arrays that grow at steady rates seldom move. The tests have up to 16 arrays.
 
-The tests also compare records with a plain list for each array, over generated shapes and steps, and each slide with a search of every arrangement. Other tests use alignments of up to 4096. test/largest.stet fills a record to 2^32 - 1 bytes, and sees that each way of growing it is refused.
+The tests also compare records with a plain list for each array, over generated shapes and steps, and each slide with a search of every arrangement. Other tests use alignments of up to 4096. test/largest.stet fills a record to 2^32 - 1 bytes, and sees that each way of growing it is refused. Stores are compared with a plain list of open records, test/large_store.stet fills one past 4 GiB, and test/too_large_to_reopen.stet tries the largest finished record.
 
 ## What's checked at run time
-A caller's mistakes panic, such as an item of the wrong size, a block or a `room` that's over the limit, or a position or an `index` that's out of range. `blocks.resize`, `blocks.resize_into` and `finished.squeeze` check in the same way that the header they're given is intact. That takes a step for each array, however many items it has, so the compiler's `slow-guard` warning on those calls is safe to allow.
+A caller's mistakes panic, such as an item of the wrong size, a block or a `room` that's over the limit, or a position or an `index` that's out of range. `blocks.resize`, `blocks.resize_into` and `finished.squeeze` check in the same way that the header they're given is intact, and `finished.reopen` that it's given one whole record. That takes a step for each array, however many items it has, so the compiler's `slow-guard` warning on those calls is safe to allow.

@@ -386,7 +386,7 @@ pub fn add_like_finish<L: Layout>(edit store: Store<L>, record: Record<L>) -> Bo
   var list = store.as_list().list()
   record.finish(edit list)
   store.add(record)
-  store.as_list() == list and store.compacted_size() == list.size
+  store.as_list() == list and store.compacted_size() == list.size and store.size() == list.size
 }
 
 // Each record in a store, even one that was loaded, has just the bytes that finishing it gives.
