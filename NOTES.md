@@ -1,7 +1,7 @@
 # Notes
 
 ## Open questions
-- **Should a saved store say which kind of record it holds?** It doesn't, just as a finished record has no tag. Loaded as another kind, it's refused unless its bytes also make a valid store of that kind, whose items may then be wrong. The alternative is to save the shape too, which would still confuse two kinds that share one.
+None.
 
 ## What must always hold
 1. Every array is aligned, lies inside its block, and overlaps neither the header nor another array.
@@ -12,11 +12,14 @@
 6. A finished record has no spare room, and reads back as I wrote it, whatever is stored around it. Equal records have equal bytes.
 7. Damaged bytes never make a reader of finished records crash or read outside them.
 8. Reopening a finished record and finishing it again gives the same fields and items.
-9. Until I delete it, a number names the record that I last put there, aligned and in its place in the order, through any other change, compacting, saving and loading. No number is given twice.
+9. Until I delete it or take it back, a number names the record that I last put there, aligned and in its place in the order, through any other change, compacting, saving and loading. No number is given twice.
 10. A refused call leaves the store and the open record as they were.
 11. Only compacting changes other records' offsets, and it leaves exactly the bytes that finishing each record in order onto an empty list would give.
 12. Stores with the same records, numbers, order and next number save the same bytes.
 13. Whatever the bytes are, loading never crashes, takes time and memory in proportion to their length, and gives only a store that keeps these rules. It refuses bytes that are cut short, have anything after their end, or contradict themselves.
+14. Taking back leaves no record that had that number or a higher one.
+15. A try that only adds records, once it's taken back, leaves the records, their order and their offsets as they were before it.
+16. However often I repeat such a try, the records take no more bytes than after the first.
 
 ## Other rules
 **Records**
@@ -40,9 +43,13 @@
 - The lookups in `finished`, and its `reopen`, are for bytes that `record_at` returned. On any others they may panic.
 
 **Stores**
-- A store gives out at most 2^32 - 1 numbers, and has no other limit. Its bookkeeping takes 16 bytes for each number given, apart from room for growth.
+- A store gives out at most 2^32 - 1 numbers, and has no other limit. Its bookkeeping takes 16 bytes for each number given, apart from room for growth. Once they've all been given, the next number is 2^32 - 1, which no record gets.
 - Adding, reading, replacing, deleting and asking about the order take time that depends, on average, only on that record's size.
-- A replacement that's no larger than the record that's there now stays at its offset. A larger one goes after all the others, as every added record does, whatever its place in the order. Gaps aren't reused, and only compacting makes a store smaller.
+- A replacement that's no larger than the record that's there now stays at its offset. A larger one goes after all the others, as every added record does, whatever its place in the order. Gaps aren't reused, and only compacting and taking back make a store smaller.
+- Taking back removes each record from a number on, and counts those that were still there. It undoes no replacement or deletion. A number below 0 or above the next one is refused, and a call that removes nothing changes nothing. Its time depends only on how far the number is below the next one.
+- Taking back leaves the next number as it is, since no number is given twice. So each record that was tried still costs its bookkeeping, and a byte in the saved form.
+- If a store has had only additions and takings back since a number was given, taking back from it ends the store where the oldest removed record started, so the padding before that record stays. Otherwise the removed records may stay as gaps. The store keeps the memory, for later records.
 - A store's bytes can be read as a plain list only if it has had nothing but additions at its end since it was made, loaded or compacted. Otherwise that's refused, even if the edits happened to leave no gap.
 - Adding before a number that names no record fails for that reason, even if the store is also out of numbers.
+- A saved store doesn't say which kind of record it holds. Loaded as another kind, it's refused unless its bytes also make a valid store of that kind, whose items may then be wrong.
 - Padding that isn't zeros makes a saved store contradict itself. A record that's too large to reopen doesn't.
