@@ -11,11 +11,20 @@ import ./orders { Order, max_numbers }
 import ./shapes { Shape, align_up, is_multiple, rounded_up }
 import ./trailing { Finished, Layout, Record }
 
-// No record has this number, because it was deleted or the number was never given.
+// No record has this number, because it was deleted or taken back, or the number was never given.
 pub data NoRecord { number: Int }
 
 NoRecord is Shown {
   fn text(self) -> Text { "no record has the number {@number}" }
+}
+
+// A store was asked to take back from a number that's below 0, or above its next one.
+pub data NumberOutOfRange { number: Int }
+
+NumberOutOfRange is Shown {
+  fn text(self) -> Text {
+    "can't take back from {@number}, which isn't from 0 to the next number"
+  }
 }
 
 pub data OutOfNumbers {}
@@ -73,6 +82,9 @@ pub inline fn Store.count(self) -> Size {
 
   @order.count
 }
+
+// Returns the number that the next record will get.
+pub inline fn Store.next_number(self) -> u32 { u32(@starts.size) }
 
 pub inline fn Store.first(self) -> u32? {
   claim result == @numbers().first()
@@ -269,6 +281,20 @@ pub fn Store.delete(edit self, number: Int) fails NoRecord {
   @records = proof_only(@records.without(at))
 }
 
+// Deletes each record that has this number or a higher one, and returns how many there were. Their
+// numbers are never given again.
+pub fn Store.take_back(edit self, from: Int) -> ignorable Size fails NumberOutOfRange {
+  if not 0 <= from <= @next_number() { fail NumberOutOfRange { number: from } }
+
+  old_count = @count()
+  for number in reverse from..@next_number() {
+    if not @order.has(number) { continue }
+    @delete(number) catch _ { panic("the number names a record") }
+  }
+
+  old_count - @count()
+}
+
 // Closes the gaps, and puts the records' bytes in their order. It copies them to a new list, and
 // frees the old one.
 pub fn Store.compact(edit self) {
@@ -329,8 +355,6 @@ inline fn stored_at(bytes: [u8], shape: Shape, start: Size) -> [u8] {
 inline fn padded(size: Size, shape: Shape) -> Size { align_up(size, shape.align) }
 
 // The claims are written in these terms.
-
-internal spec fn Store.next_number(self) -> Int { @starts.size }
 
 internal spec fn Store.numbers(self) -> [u32] { @order.numbers }
 

@@ -183,6 +183,66 @@ test "whichever byte is changed, the rest is refused or is just what its records
   expect store.save() == saved
 }
 
+fn usual_store() -> Store<Instruction> { store_of([a(), b(), c()]) }
+
+test "taking back removes the records from a number on, wherever they are in the order" {
+  var store = usual_store()
+  expect store_of([]).next_number() == 0 and store.next_number() == 3
+  store.add(b())
+  store.add_before(1, a())
+  expect store.walk() == [0, 4, 1, 2, 3] and store.size() == 156
+
+  expect store.take_back(3) == 2
+  expect store.walk() == [0, 1, 2] and store.offsets() == [0, 32, 72]
+  for number in [3, 4] { expect store.read(number) fails NoRecord { number } }
+  expect store.as_list() fails NotCompacted {}
+  store.compact()
+  expect store.as_list() == usual_store().as_list() and store.size() == 88
+}
+
+test "a number that was taken back isn't given again, even after saving and loading" {
+  var store = usual_store()
+  store.take_back(1)
+  if each(false, true) { store = load(store.save()) }
+  expect store.next_number() == 3 and store.add(b()) == 3
+  expect store.read(1) fails NoRecord { number: 1 }
+}
+
+test "taking back doesn't count deleted records, and undoes no deletion or replacement" {
+  var store = store_of([a(), b(), c(), a(), b(), c()])
+  store.delete(0)
+  store.delete(4)
+  store.replace(1, c())
+  expect store.take_back(3) == 2
+  expect store.offsets() == [32, 72] and store.compacted_size() == 32
+
+  for kept in [store, load(store.save())] {
+    expect kept.walk() == [1, 2]
+    expect kept.read(1).bytes == listed([c()]) and kept.read(2).bytes == listed([c()])
+  }
+}
+
+test "taking back changes nothing if it fails or removes nothing" {
+  var store = usual_store()
+  for number in [4, -1, max_numbers, 1 << 32, Int.max_value(), Int.min_value()] {
+    expect store.take_back(number) fails NumberOutOfRange { number }
+  }
+
+  expect store.take_back(3) == 0
+  expect is_same(store, usual_store()) and store.as_list() == listed([a(), b(), c()])
+
+  expect store.take_back(0) == 3
+  expect store.first() is none and store.last() is none
+}
+
+test "taking back only records that are already gone leaves a plain list readable" {
+  var store = usual_store()
+  store.take_back(1)
+  store.compact()
+  before = copy store
+  expect store.take_back(1) == 0 and is_same(store, before) and store.as_list() == listed([a()])
+}
+
 type Count = u8 where it <= 5
 data Sample { fill: u8, operands: Count, labels: Count, note: Count }
 
@@ -203,6 +263,7 @@ type Step =
   | add_before(Number, Sample)
   | replace(Number, Sample)
   | delete(Number)
+  | take_back(Number)
   | compact
   | save_and_load
 
@@ -265,6 +326,12 @@ fn take_step(edit store: Store<Instruction>, edit model: Model, step: Step) {
     } else {
       expect store.delete(number) fails NoRecord { number }
     }
+    :take_back(number) => if number <= model.next_number {
+      expect store.take_back(number) == model.entries.count(entry => entry.number >= number)
+      model.entries.retain(entry => entry.number < number)
+    } else {
+      expect store.take_back(number) fails NumberOutOfRange { number }
+    }
     :compact => {
       store.compact()
       expect store.as_list() == model.list() and store.size() == model.list().size
@@ -281,6 +348,7 @@ fn take_step(edit store: Store<Instruction>, edit model: Model, step: Step) {
 fn expect_match(store: Store<Instruction>, model: Model) {
   numbers = model.entries.map(entry => entry.number)
   expect store.walk() == numbers and store.count() == numbers.size
+  expect store.next_number() == model.next_number
   expect store.last() == numbers.last() and store.compacted_size() == model.list().size
   if store.is_compact { expect store.as_list() == model.list() }
   for at, entry in model.entries {
@@ -308,6 +376,7 @@ test "a store behaves like a plain list, and an edit moves no other record" (
     if step is :compact | :save_and_load { continue }
     for number in before.walk() {
       if step is :replace(edited, _) | :delete(edited) and edited == number { continue }
+      if step is :take_back(from) and from <= number { continue }
       expect store.read(number).start == before.read(number).start
     }
   }

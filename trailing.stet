@@ -18,6 +18,7 @@ pub type Item = shapes.Item
 pub type Malformed = finished.Malformed
 pub type NoRecord = stores.NoRecord
 pub type NotCompacted = stores.NotCompacted
+pub type NumberOutOfRange = stores.NumberOutOfRange
 pub type OutOfNumbers = stores.OutOfNumbers
 pub type Shape = shapes.Shape
 pub type Store<L: Layout> = stores.Store<L>
