@@ -118,6 +118,7 @@ pub fn Store.load(saved: [u8]) -> Store<L> fails Unloadable {
     order,
     padded_total: padded(end, L.shape),
     is_compact: true,
+    stacked_from: given,
     records: proof_only(records),
   }
 }

@@ -1,7 +1,8 @@
 // Finished records of one kind, which are found by number and kept in an order of their own.
 //
 // An edit never moves another record. It writes over the old record or after all the others, and
-// the gaps that it leaves stay until the store is compacted.
+// the gaps that it leaves stay until the store is compacted. But records that are taken back while
+// they're still after all the others are cut off at once.
 
 part saving, proofs/stores
 
@@ -53,6 +54,10 @@ pub type Store<L: Layout> {
   padded_total: Size,
   is_compact: Bool,
 
+  // Each record from this number on lies after all those with lower numbers, as it did when it was
+  // added. Whatever moves a record raises this to the next number.
+  stacked_from: Size,
+
   // The bytes of each record, in their order. `read` is proved to return these.
   records: ProofOnly<List<List<u8>>>,
 }
@@ -72,6 +77,7 @@ pub fn Store.new() -> Store<L> {
     order: Order.new(),
     padded_total: 0,
     is_compact: true,
+    stacked_from: 0,
     records: proof_only([]),
   }
 }
@@ -251,6 +257,7 @@ pub fn Store.replace(edit self, number: Int, record: Record<L>) fails NoRecord {
     record.finish_over(edit @bytes[@starts[number]..])
   } else {
     @starts[number] = record.finish(edit @bytes)
+    @stacked_from = @next_number()
   }
 
   @padded_total += padded(new_size, L.shape) - padded(old_size, L.shape)
@@ -282,7 +289,8 @@ pub fn Store.delete(edit self, number: Int) fails NoRecord {
 }
 
 // Deletes each record that has this number or a higher one, and returns how many there were. Their
-// numbers are never given again.
+// numbers are never given again. If records have only been added and taken back since the number
+// was given, the store then ends where the oldest of them started.
 pub fn Store.take_back(edit self, from: Int) -> ignorable Size fails NumberOutOfRange {
   if not 0 <= from <= @next_number() { fail NumberOutOfRange { number: from } }
 
@@ -290,6 +298,9 @@ pub fn Store.take_back(edit self, from: Int) -> ignorable Size fails NumberOutOf
   for number in reverse from..@next_number() {
     if not @order.has(number) { continue }
     @delete(number) catch _ { panic("the number names a record") }
+
+    // No record has a higher number now, so a stacked one was the last in the bytes.
+    if number >= @stacked_from { @bytes.truncate(@starts[number]) }
   }
 
   old_count - @count()
@@ -331,6 +342,7 @@ pub fn Store.compact(edit self) {
   proof end_to_end_size(@records, L.shape)
   @bytes = list
   @is_compact = true
+  @stacked_from = @next_number()
 }
 
 inline fn Store.check(self, number: Int) fails NoRecord {

@@ -23,6 +23,7 @@ fn is_same(store: Store<Instruction>, other: Store<Instruction>) -> Bool {
     and store.starts == other.starts
     and store.padded_total == other.padded_total
     and store.is_compact == other.is_compact
+    and store.stacked_from == other.stacked_from
     and store.save() == other.save()
 }
 
@@ -193,7 +194,7 @@ test "taking back removes the records from a number on, wherever they are in the
   expect store.walk() == [0, 4, 1, 2, 3] and store.size() == 156
 
   expect store.take_back(3) == 2
-  expect store.walk() == [0, 1, 2] and store.offsets() == [0, 32, 72]
+  expect store.walk() == [0, 1, 2] and store.offsets() == [0, 32, 72] and store.size() == 88
   for number in [3, 4] { expect store.read(number) fails NoRecord { number } }
   expect store.as_list() fails NotCompacted {}
   store.compact()
@@ -232,7 +233,7 @@ test "taking back changes nothing if it fails or removes nothing" {
   expect is_same(store, usual_store()) and store.as_list() == listed([a(), b(), c()])
 
   expect store.take_back(0) == 3
-  expect store.first() is none and store.last() is none
+  expect store.first() is none and store.last() is none and store.size() == 0
 }
 
 test "taking back only records that are already gone leaves a plain list readable" {
@@ -241,6 +242,53 @@ test "taking back only records that are already gone leaves a plain list readabl
   store.compact()
   before = copy store
   expect store.take_back(1) == 0 and is_same(store, before) and store.as_list() == listed([a()])
+}
+
+test "the store ends where the oldest record that was taken back started" {
+  var store = store_of([a(), b()])
+  expect store.take_back(1) == 1 and store.size() == 32 and store.compacted_size() == 28
+  expect store.read(store.add(c())).start == 32 and store.size() == 48
+}
+
+test "one try can be taken back inside another" {
+  var store = usual_store()
+  outer = store.next_number()
+  store.add(a())
+  inner = store.next_number()
+  store.add(b())
+  store.add(c())
+  expect store.size() == 176
+
+  expect store.take_back(inner) == 2 and store.size() == 120
+  expect store.read(store.add(c())).start == 120
+  expect store.take_back(outer) == 2 and store.size() == 88
+}
+
+test "taking back doesn't cut off an older record that has come to lie after the try" {
+  var store = store_of([a(), c()])
+  store.add_before(0, b())
+  match each(0..3) {
+    0 => store.replace(1, b())
+    1 => store.compact()
+    else => store = load(store.save())
+  }
+
+  before = copy store
+  store.add(a())
+  expect store.take_back(2) == 2 and store.walk() == [0, 1]
+  for number in [0, 1] { expect store.read(number).bytes == before.read(number).bytes }
+}
+
+test "repeating a try takes no more bytes, whatever was done before it" {
+  var store = each(store_of([]), store_of([a()]), grown_store(), edited_store())
+  if each(false, true) { store = load(store.save()) }
+  before = copy store
+  for _ in 0..3 {
+    from = store.next_number()
+    store.add_before(store.add(b()), a())
+    expect store.take_back(from) == 2 and store.size() == before.size().round_up(8)
+    expect store.walk() == before.walk() and store.offsets() == before.offsets()
+  }
 }
 
 type Count = u8 where it <= 5
@@ -269,7 +317,14 @@ type Step =
 
 // A plain version of a store, written from the ticket.
 data Entry { number: u32, record: Record<Instruction> }
-data Model { entries: List<Entry> = [], next_number: u32 = 0 }
+
+data Model {
+  entries: List<Entry> = [],
+  next_number: u32 = 0,
+
+  // The numbers since whose giving records have only been added and taken back.
+  only_tried_since: List<u32> = [],
+}
 
 fn Model.place_of(self, number: u32) -> Size? {
   @entries.find_where(entry => entry.number == number)
@@ -277,6 +332,7 @@ fn Model.place_of(self, number: u32) -> Size? {
 
 fn Model.insert(edit self, at: Size, record: Record<Instruction>) -> u32 {
   @entries.insert(at, Entry { number: @next_number, record })
+  @only_tried_since.push(@next_number)
   @next_number += 1
   @next_number - 1
 }
@@ -316,6 +372,7 @@ fn take_step(edit store: Store<Instruction>, edit model: Model, step: Step) {
       (start, size) = (store.read(number).start, store.read(number).bytes.size)
       store.replace(number, sample.record())
       model.entries[at].record = sample.record()
+      model.only_tried_since.clear()
       expect store.read(number).start == start or store.read(number).bytes.size > size
     } else {
       expect store.replace(number, sample.record()) fails NoRecord { number }
@@ -323,23 +380,34 @@ fn take_step(edit store: Store<Instruction>, edit model: Model, step: Step) {
     :delete(number) => if model.place_of(number) is some(at) {
       store.delete(number)
       model.entries.remove(at)
+      model.only_tried_since.clear()
     } else {
       expect store.delete(number) fails NoRecord { number }
     }
     :take_back(number) => if number <= model.next_number {
-      expect store.take_back(number) == model.entries.count(entry => entry.number >= number)
+      before = copy store
+      removed = model.entries.map(entry => entry.number).filter(other => other >= number)
+      expect store.take_back(number) == removed.size and store.size() <= before.size()
       model.entries.retain(entry => entry.number < number)
+      if removed.min() is some(oldest) {
+        expect store.as_list() fails NotCompacted {}
+        if model.only_tried_since.has(number) { expect store.size() == before.read(oldest).start }
+      } else {
+        expect is_same(store, before)
+      }
     } else {
       expect store.take_back(number) fails NumberOutOfRange { number }
     }
     :compact => {
       store.compact()
+      model.only_tried_since.clear()
       expect store.as_list() == model.list() and store.size() == model.list().size
     }
     :save_and_load => {
       saved = store.save()
       expect saved == model.store().save()
       store = load(saved)
+      model.only_tried_since.clear()
       expect store.as_list() == model.list()
     }
   }
