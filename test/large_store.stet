@@ -39,6 +39,8 @@ fn saved_store() -> List<u8> {
 
   store.replace(record_count - 1, record)
   store.delete(0)
+  store.take_back(store.add(record))
+  check(store.size() == record_count * record_size, "a try's bytes come back past 32 bits")
   check_records(store)
   store.compact()
   check_records(store)
