@@ -51,7 +51,7 @@ demo/main.stet is a longer example.
 Items are bytes, since Stet can't borrow bytes as another type. Alignment is measured from the start of the block, or of the list of finished records. If you need aligned addresses, put those bytes at a multiple of the shape's `align`.
 
 ## A store that passes can edit
-A `Store` keeps finished records of one kind in an order. Each has a number that names it until you delete it, so records can refer to each other by number. This pass deletes each instruction whose opcode is 0, gives the others one more operand, and puts a new instruction before each call.
+A `Store` keeps finished records of one kind in an order. Each has a number that names it until you delete it or take it back, so records can refer to each other by number. This pass deletes each instruction whose opcode is 0, gives the others one more operand, and puts a new instruction before each call.
 
 ```stet
 fn run_pass(edit store: Store<Instruction>, check_stack: Record<Instruction>) {
@@ -80,13 +80,42 @@ fn run_pass(edit store: Store<Instruction>, check_stack: Record<Instruction>) {
 | `add(record)`, `add_before(number, record)` | Add a squeezed copy of an open record, and return its number, which is a u32. They fail with `OutOfNumbers` once 2^32 - 1 have been given. |
 | `read(number)` | Returns a `Finished` without copying it. Its `start` is its offset in the store. |
 | `replace(number, record)`, `delete(number)` | Change one record, and move no other. A replacement that's no larger stays at its offset. |
+| `next_number()` | Says which number the next record will get. |
+| `take_back(from)` | Removes each record whose number is `from` or higher, and returns how many there were. It fails with `NumberOutOfRange` if `from` is below 0 or above the next number. |
 | `count()`, `first()`, `last()`, `before(number)`, `after(number)` | Say how many records there are, and give the numbers in their order, or none at an end. |
 | `size()`, `compacted_size()` | Say how many bytes the records take now, gaps included, and would take once compacted. |
 | `compact()` | Leaves the bytes that finishing each record in order would give. It holds both copies while it works. |
-| `as_list()` | Returns those bytes, for `Finished.each`. It fails with `NotCompacted` if there has been any change but `add` since the store was made, loaded or compacted. |
+| `as_list()` | Returns those bytes, for `Finished.each`. It fails with `NotCompacted` if there has been any change but `add` since the store was made, loaded or compacted. Taking a record back is such a change. |
 | `save()`, `Store<L>.load(bytes)` | Turn a store into bytes and back. `load` fails with `Unloadable`, which gives the reason. |
 
-A number that names no record fails with `NoRecord`, and a call that fails changes nothing. Apart from `compact`, `save` and `load`, a call's average time depends only on its record's size. The bookkeeping takes 16 bytes for each number given, apart from room for growth. Edits leave gaps that only `compact` gives back.
+A number that names no record fails with `NoRecord`, and a call that fails changes nothing. Apart from `compact`, `save`, `load` and `take_back`, a call's average time depends only on its record's size. The bookkeeping takes 16 bytes for each number given, apart from room for growth. Replacing and deleting leave gaps, which `compact` gives back.
+
+### Taking back a try
+Ask for the next number before you try something, and take back from it if the try doesn't pay. This copies a function's body in before a call of it, and keeps the copy only if it's small enough.
+
+```stet
+fn try_inlining(edit store: Store<Instruction>, call: u32, body: [u32], max_bytes: Size) -> Bool {
+  (from, old_size) = (store.next_number(), store.size())
+  var record = Record<Instruction>.new()
+  for number in body {
+    record.reopen(store.read(number))
+    store.add_before(call, record)
+  }
+
+  if store.size() - old_size > max_bytes {
+    store.take_back(from)  // The records, their order and their offsets are as they were.
+    return false
+  }
+
+  store.delete(call)  // This waits until the try has paid, since it couldn't be taken back.
+  true
+}
+```
+
+- Taking back undoes no replacement or deletion. One try can be inside another.
+- If you've only added records and taken them back since the number was given, the bytes come back at once: the store ends where the oldest removed record started, and keeps the memory for later records. Otherwise some may stay as gaps until you compact.
+- The numbers don't come back, so one that you kept can never name another record. Each still takes its 16 bytes of bookkeeping, and a byte when saved.
+- The call's time depends only on how far `from` is below the next number. So ask again before each try, and don't keep taking back from one old answer.
 
 ### The saved form
 Every u32 is little-endian, and there's nothing before, between or after these parts.
@@ -95,7 +124,7 @@ Every u32 is little-endian, and there's nothing before, between or after these p
 |-|-|
 | 4 | N, the next number, which is also how many have been given. |
 | 4 | R, how many records there are. |
-| N | A byte for each number from 0 up: 1 if it names a record, and 0 if that was deleted. |
+| N | A byte for each number from 0 up: 1 if it names a record, and 0 if that was deleted or taken back. |
 | 4 × R | The records' numbers, in their order, each as a u32. |
 | The rest | The R records in that order, as `as_list` gives them after compacting. |
 

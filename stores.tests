@@ -291,6 +291,31 @@ test "repeating a try takes no more bytes, whatever was done before it" {
   }
 }
 
+// The README's example.
+fn try_inlining(edit store: Store<Instruction>, call: u32, body: [u32], max_bytes: Size) -> Bool {
+  (from, old_size) = (store.next_number(), store.size())
+  var record = Record<Instruction>.new()
+  for number in body {
+    record.reopen(store.read(number))
+    store.add_before(call, record)
+  }
+
+  if store.size() - old_size > max_bytes {
+    store.take_back(from)  // The records, their order and their offsets are as they were.
+    return false
+  }
+
+  store.delete(call)  // This waits until the try has paid, since it couldn't be taken back.
+  true
+}
+
+test "inlining is taken back if it doesn't pay, and kept if it does" {
+  var store = usual_store()
+  expect not try_inlining(edit store, 2, [0, 1], 71)
+  expect store.walk() == [0, 1, 2] and store.size() == 88
+  expect try_inlining(edit store, 2, [0, 1], 72) and store.walk() == [0, 1, 5, 6]
+}
+
 type Count = u8 where it <= 5
 data Sample { fill: u8, operands: Count, labels: Count, note: Count }
 
