@@ -66,6 +66,7 @@ pub type Store<L: Layout> {
   claim are_stored(@bytes, L.shape, @starts, @order.numbers, @records)
   claim @padded_total == padded_sum(@records, L.shape) <= rounded_up(@bytes.size, L.shape.align)
   claim if @is_compact { @bytes == end_to_end(@records, L.shape) }
+  claim @stacked_from <= @starts.size and are_stacked(@starts, @order, @stacked_from)
 
 pub fn Store.new() -> Store<L> {
   claim result.next_number() == 0 and result.records.size == 0 and result.is_compact
@@ -217,10 +218,12 @@ fn Store.insert(edit self, record: Record<L>, before: u32?) -> u32 fails OutOfNu
 
   claim never panics
 
+  proof starts_are_inside(@bytes, L.shape, @starts, @order, @records)
   number = @order.give() else fail OutOfNumbers {}
   @order.insert(number, before)
   start = record.finish(edit @bytes)
   @starts.push(start)
+  proof stays_stacked(old @starts, old @order, @order, @stacked_from, start)
   @padded_total += padded(@bytes.size - start, L.shape)
   if before is not none { @is_compact = false }
   @records = proof_only(@records[..at] + [record.squeezed()] + @records[at..])
@@ -257,7 +260,7 @@ pub fn Store.replace(edit self, number: Int, record: Record<L>) fails NoRecord {
     record.finish_over(edit @bytes[@starts[number]..])
   } else {
     @starts[number] = record.finish(edit @bytes)
-    @stacked_from = @next_number()
+    @stacked_from = @starts.size
   }
 
   @padded_total += padded(new_size, L.shape) - padded(old_size, L.shape)
@@ -292,18 +295,66 @@ pub fn Store.delete(edit self, number: Int) fails NoRecord {
 // numbers are never given again. If records have only been added and taken back since the number
 // was given, the store then ends where the oldest of them started.
 pub fn Store.take_back(edit self, from: Int) -> ignorable Size fails NumberOutOfRange {
+  claim succeeds == (0 <= from <= (old self).next_number())
+  claim if fails or result == 0 { identical(self, old self) } else { not @is_compact }
+  claim if succeeds {
+    @was_taken_back_from(old self, from)
+      and result == (old self).numbers().count(number => number >= from)
+  }
+
+  claim never panics
+  claim terminates
+
   if not 0 <= from <= @next_number() { fail NumberOutOfRange { number: from } }
 
   old_count = @count()
   for number in reverse from..@next_number() {
-    if not @order.has(number) { continue }
-    @delete(number) catch _ { panic("the number names a record") }
+    invariant @was_taken_back_from(old self, number)
+    invariant if @count() == old_count { identical(self, old self) } else { not @is_compact }
 
-    // No record has a higher number now, so a stacked one was the last in the bytes.
-    if number >= @stacked_from { @bytes.truncate(@starts[number]) }
+    proof one_number_fewer((old self).numbers(), number, @place_of(number))
+    if @order.has(number) { @take_back_newest(number) }
   }
 
+  proof split_by_number((old self).numbers(), from)
   old_count - @count()
+}
+
+// Deletes the record that has the highest number. If it's stacked, nothing lies after it, so its
+// bytes are cut off.
+fn Store.take_back_newest(edit self, number: Int) {
+  proved require @has(number),
+    every later: Int {
+      if later > number { not @has(later) }
+    }
+
+  spec at = (old self).place_of(number)
+  claim @numbers() == (old self).numbers().without(at) and @records == (old @records).without(at)
+  claim every other: Int { @has(other) == (other != number and (old self).has(other)) }
+  claim every other: Int {
+    if @has(other) { @record_of(other) == (old self).record_of(other) }
+  }
+
+  claim @starts == old @starts and @stacked_from == old @stacked_from and not @is_compact
+  claim @size() <= (old self).size()
+  claim if number >= @stacked_from { @size() == (old self).start_of(number) }
+  claim never panics
+
+  prove if number >= @stacked_from {
+    every place, other in @order.numbers {
+      other == number or @starts[other] + @records[place].size <= @starts[number]
+    }
+  }
+
+  @delete(number) catch _ { panic("the number names a record") }
+  if number < @stacked_from { return }
+
+  prove every place, other in @order.numbers {
+    @starts[other] + @records[place].size <= @starts[number]
+  }
+
+  proof stored_records_fit(@bytes, L.shape, @starts, @order.numbers, @records, @starts[number])
+  @bytes.truncate(@starts[number])
 }
 
 // Closes the gaps, and puts the records' bytes in their order. It copies them to a new list, and
@@ -342,7 +393,7 @@ pub fn Store.compact(edit self) {
   proof end_to_end_size(@records, L.shape)
   @bytes = list
   @is_compact = true
-  @stacked_from = @next_number()
+  @stacked_from = @starts.size
 }
 
 inline fn Store.check(self, number: Int) fails NoRecord {
@@ -403,6 +454,28 @@ spec fn Store.was_added_to(
     and @numbers() == before.numbers()[..at] + [number] + before.numbers()[at..]
     and @records == before.records[..at] + [record.squeezed()] + before.records[at..]
     and @moved_only(before, number)
+    and @start_of(number) == rounded_up(before.size(), L.shape.align)
+    and @stacked_from == before.stacked_from
+}
+
+// Whether this is the store `before`, without its records from a number on.
+internal spec fn Store.was_taken_back_from(self, before: Store<L>, from: Int) -> Bool {
+  @numbers() == before.numbers().filter(number => number < from)
+    and @starts == before.starts
+    and @stacked_from == before.stacked_from
+    and (every number: Int { @has(number) == (before.has(number) and number < from) })
+    and (every number: Int {
+      if @has(number) { @record_of(number) == before.record_of(number) }
+    })
+    and @size() <= before.size()
+    and every oldest in @stacked_from..@next_number() {
+      if before.is_oldest_from(oldest, from) { @size() == before.start_of(oldest) }
+    }
+}
+
+// Whether a record has the lowest number of those from `from` on.
+internal spec fn Store.is_oldest_from(self, number: Int, from: Int) -> Bool {
+  number >= from and @has(number) and every lower in from..number { not @has(lower) }
 }
 
 // Whether every other record has the offset that it had.
@@ -425,6 +498,17 @@ spec fn padded_sum(records: [List<u8>], shape: Shape) -> Int {
 
 spec fn are_finished(records: [List<u8>], shape: Shape) -> Bool {
   every record in records { finished.is_finished(record, shape) }
+}
+
+// Whether each record from a number on starts after all those with lower numbers.
+spec fn are_stacked(starts: [Size], order: Order, from: Size) -> Bool {
+  opaque
+
+  every newer in from..starts.size {
+    every older in 0..newer {
+      if order.holds(older) and order.holds(newer) { starts[older] < starts[newer] }
+    }
+  }
 }
 
 // Whether each record is at the aligned start that its number has, and overlaps no other.

@@ -25,6 +25,102 @@ proof fn end_to_end_size(records: [List<u8>], shape: Shape) {
   shapes.padding_is_relative(padded_sum(earlier, shape), last.size, shape.align)
 }
 
+// No record is empty, so each starts before the end of the bytes.
+proof fn starts_are_inside(
+  bytes: [u8],
+  shape: Shape,
+  starts: [Size],
+  order: Order,
+  records: [List<u8>],
+) {
+  require are_finished(records, shape), are_stored(bytes, shape, starts, order.numbers, records)
+  claim every number in 0..starts.size {
+    if order.holds(number) { starts[number] < bytes.size }
+  }
+}
+
+// A new record that starts after all the others is stacked on them.
+proof fn stays_stacked(starts: [Size], before: Order, after: Order, from: Size, start: Size) {
+  require are_stacked(starts, before, from)
+  require every number in 0..starts.size {
+    if after.holds(number) { before.holds(number) and starts[number] < start }
+  }
+
+  claim are_stacked(starts + [start], after, from)
+}
+
+// Records that are aligned and apart have room for their padding, in whatever order they lie.
+proof fn stored_records_fit(
+  bytes: [u8],
+  shape: Shape,
+  starts: [Size],
+  numbers: [u32],
+  records: [List<u8>],
+  end: Int,
+) {
+  require are_finished(records, shape), are_stored(bytes, shape, starts, numbers, records)
+  require end >= 0, every at, number in numbers { starts[number] + records[at].size <= end }
+  decreases records.size
+  claim padded_sum(records, shape) <= rounded_up(end, shape.align)
+
+  top = numbers.find_max_by(number => starts[number]) else return
+  start = starts[numbers[top]]
+  prove records[top].size > 0
+  prove every at, number in numbers { at == top or starts[number] + records[at].size <= start }
+  stored_records_fit(bytes, shape, starts, numbers.without(top), records.without(top), start)
+  shapes.padding_is_relative(start, records[top].size, shape.align)
+  shapes.padding_is_relative(start, 0, shape.align)
+  shapes.multiples_are_apart(
+    rounded_up(start + records[top].size, shape.align),
+    rounded_up(end, shape.align),
+    shape.align,
+  )
+}
+
+// Lowering a limit by one drops just that number, if it was there.
+proof fn one_number_fewer(numbers: [u32], limit: Int, at: Int) {
+  spec before = numbers.filter(number => number < limit + 1)
+  spec after = numbers.filter(number => number < limit)
+
+  require at >= 0, every place, number in before { (number == limit) == (place == at) }
+
+  claim after == if at < before.size { before.without(at) } else { before }
+
+  lower_limit_decides(numbers, limit)
+  if at < before.size {
+    prove before == before[..at] + [before[at]] + before[at + 1..]
+    filter_all(before[..at], number => number < limit)
+    filter_all(before[at + 1..], number => number < limit)
+    filter_join(before[..at], [before[at]], number => number < limit)
+    filter_join(before[..at] + [before[at]], before[at + 1..], number => number < limit)
+  } else {
+    filter_all(before, number => number < limit)
+  }
+}
+
+proof fn lower_limit_decides(numbers: [u32], limit: Int) {
+  decreases numbers.size
+  claim numbers.filter(number => number < limit + 1).filter(number => number < limit)
+    == numbers.filter(number => number < limit)
+
+  last = numbers.last() else return
+  earlier = numbers[..numbers.size - 1]
+  lower_limit_decides(earlier, limit)
+  prove numbers == earlier + [last]
+  filter_join(earlier, [last], number => number < limit)
+  filter_join(earlier, [last], number => number < limit + 1)
+  filter_join(
+    earlier.filter(number => number < limit + 1),
+    [last].filter(number => number < limit + 1),
+    number => number < limit,
+  )
+}
+
+proof fn split_by_number(numbers: [u32], from: Int) {
+  claim numbers.filter(number => number < from).size + numbers.count(number => number >= from)
+    == numbers.size
+}
+
 proof fn later_records_only_add(records: [List<u8>], shape: Shape, fewer: Int) {
   require 0 <= fewer <= records.size
   decreases records.size - fewer
