@@ -6,7 +6,7 @@ import ./blocks { NeedsBlock }
 import ./finished { Malformed }
 import ./headers
 import ./shapes { Shape }
-import ./stores { NoRecord, OutOfNumbers, Store, Unloadable }
+import ./stores { NoRecord, NumberOutOfRange, OutOfNumbers, Store, Unloadable }
 import ./trailing { Finished, Layout, Record, TooLarge }
 
 // The arrays that a caller is lent are aligned, inside the block, and apart from the header and
@@ -339,19 +339,28 @@ pub fn load_wrong_length<L: Layout>(store: Store<L>, size: Size, extra: [u8]) ->
   false
 }
 
-pub type StoreChange = add | add_before(Int) | replace(Int) | delete(Int) | compact | save_and_load
+pub type StoreChange =
+  | add
+  | add_before(Int)
+  | replace(Int)
+  | delete(Int)
+  | take_back(Int)
+  | compact
+  | save_and_load
 
-// Unless it's deleted or replaced, a record reads the same after any change, whether or not that
-// was refused. It also stays ahead of any other record that it was ahead of.
+// Unless it's deleted, taken back or replaced, a record reads the same after any change, whether or
+// not that was refused. It also stays ahead of any other record that it was ahead of.
 pub fn change_other_records<L: Layout>(
   edit store: Store<L>,
   change: StoreChange,
   record: Record<L>,
   number: Int,
   later: Int,
-) fails NoRecord | OutOfNumbers | Unloadable {
+) fails NoRecord | NumberOutOfRange | OutOfNumbers | Unloadable {
   spec before = old store
-  claim if before.has(number) and change != :delete(number) {
+  spec is_taken_back = change is :take_back(from) and 0 <= from <= number
+  claim if is_taken_back { not store.has(number) }
+  claim if before.has(number) and change != :delete(number) and not is_taken_back {
     store.has(number)
       and store.record_of(number)
         == if change == :replace(number) { record.squeezed() } else { before.record_of(number) }
@@ -362,7 +371,7 @@ pub fn change_other_records<L: Layout>(
       == (before.place_of(number) < before.place_of(later))
   }
 
-  // A number that was deleted never names a record again.
+  // A number that was deleted or taken back never names a record again.
   claim if number < before.next_number() and not before.has(number) { not store.has(number) }
   claim store.next_number() >= before.next_number()
 
@@ -371,9 +380,119 @@ pub fn change_other_records<L: Layout>(
     :add_before(other) => store.add_before(other, record)
     :replace(other) => store.replace(other, record)
     :delete(other) => store.delete(other)
+    :take_back(from) => store.take_back(from)
     :compact => store.compact()
     :save_and_load => store = save_then_load(store)
   }
+}
+
+pub type TryStep<L: Layout> = add(Record<L>) | add_before(Int, Record<L>) | take_back(Int)
+
+// Takes a step, and carries on if it's refused.
+fn take_step<L: Layout>(edit store: Store<L>, step: TryStep<L>) {
+  claim match step {
+    :take_back(from) => identical(store, old store) or store.was_taken_back_from(old store, from)
+    else => identical(store, old store) or store.has_one_more_than(old store)
+  }
+
+  match step {
+    :add(record) => {
+      _ = store.add(record) catch _ { return }
+    }
+    :add_before(number, record) => {
+      _ = store.add_before(number, record) catch _ { return }
+    }
+    :take_back(from) => {
+      _ = store.take_back(from) catch _ { return }
+    }
+  }
+}
+
+// If records have only been added and taken back since a number was given, taking back from it ends
+// the store where the oldest removed record started. Returns the store from just before that call.
+pub fn bytes_come_back<L: Layout>(edit store: Store<L>, steps: [TryStep<L>]) -> Store<L>
+    fails NumberOutOfRange {
+  claim succeeds and every oldest: Int {
+    if result.is_oldest_from(oldest, (old store).next_number()) {
+      store.size() == result.start_of(oldest)
+    }
+  }
+
+  from = store.next_number()
+  for step in steps {
+    invariant store.is_stacked_from(from)
+
+    take_step(edit store, step)
+  }
+
+  before = copy store
+  store.take_back(from)
+  before
+}
+
+// A try that only adds records, with any other tries inside it, leaves the records, their order and
+// their offsets as they were. All that it adds to the size is the padding before its first record.
+pub fn try_and_take_back<L: Layout>(edit store: Store<L>, steps: [TryStep<L>])
+    fails NumberOutOfRange {
+  spec before = old store
+  claim succeeds and store.numbers() == before.numbers()
+  claim every number: Int {
+    if before.has(number) {
+      store.record_of(number) == before.record_of(number)
+        and store.start_of(number) == before.start_of(number)
+    }
+  }
+
+  claim store.size()
+    == if store.next_number() == before.next_number() {
+      before.size()
+    } else {
+      shapes.rounded_up(before.size(), L.shape.align)
+    }
+
+  from = store.next_number()
+  proof stores.try_begins(store)
+  for step in steps {
+    invariant store.is_trying(before)
+
+    if step is :take_back(inner) and inner < from { continue }  // That wouldn't be inside the try.
+    spec earlier = store
+    take_step(edit store, step)
+    proof if not identical(store, earlier) {
+      if step is :take_back(inner) {
+        stores.try_takes_back(before, earlier, store, inner)
+      } else {
+        stores.try_adds(before, earlier, store)
+      }
+    }
+  }
+
+  spec tried = store
+  store.take_back(from)
+  proof stores.try_takes_back(before, tried, store, from)
+}
+
+// Once such a try has added a record, no later ones change how many bytes the records take.
+pub fn repeat_tries<L: Layout>(
+  edit store: Store<L>,
+  first: [TryStep<L>],
+  later: [List<TryStep<L>>],
+) -> Bool fails NumberOutOfRange {
+  claim succeeds and result
+
+  from = store.next_number()
+  try_and_take_back(edit store, first)
+  if store.next_number() == from { return true }
+
+  size = store.size()
+  proof shapes.padding_is_relative(size, 0, L.shape.align)
+  for steps in later {
+    invariant store.size() == size
+
+    try_and_take_back(edit store, steps)
+  }
+
+  store.size() == size
 }
 
 // Adding at the end of a compact store gives the list that finishing the record onto its list

@@ -4,7 +4,7 @@
 // the gaps that it leaves stay until the store is compacted. But records that are taken back while
 // they're still after all the others are cut off at once.
 
-part saving, proofs/stores
+part saving, proofs/stores, proofs/tries
 
 import ./finished
 import ./headers { word_at }
@@ -468,6 +468,7 @@ internal spec fn Store.was_taken_back_from(self, before: Store<L>, from: Int) ->
       if @has(number) { @record_of(number) == before.record_of(number) }
     })
     and @size() <= before.size()
+    and (@size() == before.size() or @count() < before.count())
     and every oldest in @stacked_from..@next_number() {
       if before.is_oldest_from(oldest, from) { @size() == before.start_of(oldest) }
     }

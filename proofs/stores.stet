@@ -86,7 +86,7 @@ proof fn one_number_fewer(numbers: [u32], limit: Int, at: Int) {
 
   claim after == if at < before.size { before.without(at) } else { before }
 
-  lower_limit_decides(numbers, limit)
+  lower_limit_decides(numbers, limit, limit + 1)
   if at < before.size {
     prove before == before[..at] + [before[at]] + before[at + 1..]
     filter_all(before[..at], number => number < limit)
@@ -98,20 +98,21 @@ proof fn one_number_fewer(numbers: [u32], limit: Int, at: Int) {
   }
 }
 
-proof fn lower_limit_decides(numbers: [u32], limit: Int) {
+proof fn lower_limit_decides(numbers: [u32], limit: Int, higher: Int) {
+  require limit <= higher
   decreases numbers.size
-  claim numbers.filter(number => number < limit + 1).filter(number => number < limit)
+  claim numbers.filter(number => number < higher).filter(number => number < limit)
     == numbers.filter(number => number < limit)
 
   last = numbers.last() else return
   earlier = numbers[..numbers.size - 1]
-  lower_limit_decides(earlier, limit)
+  lower_limit_decides(earlier, limit, higher)
   prove numbers == earlier + [last]
   filter_join(earlier, [last], number => number < limit)
-  filter_join(earlier, [last], number => number < limit + 1)
+  filter_join(earlier, [last], number => number < higher)
   filter_join(
-    earlier.filter(number => number < limit + 1),
-    [last].filter(number => number < limit + 1),
+    earlier.filter(number => number < higher),
+    [last].filter(number => number < higher),
     number => number < limit,
   )
 }
