@@ -340,11 +340,7 @@ fn Store.take_back_newest(edit self, number: Int) {
   claim if number >= @stacked_from { @size() == (old self).start_of(number) }
   claim never panics
 
-  prove if number >= @stacked_from {
-    every place, other in @order.numbers {
-      other == number or @starts[other] + @records[place].size <= @starts[number]
-    }
-  }
+  proof if number >= @stacked_from { newest_lies_last(self, number) }
 
   @delete(number) catch _ { panic("the number names a record") }
   if number < @stacked_from { return }

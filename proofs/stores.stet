@@ -49,6 +49,25 @@ proof fn stays_stacked(starts: [Size], before: Order, after: Order, from: Size, 
   claim are_stacked(starts + [start], after, from)
 }
 
+// If the record with the highest number is stacked, every other ends by its start.
+proof fn newest_lies_last<L: Layout>(store: Store<L>, number: Int) {
+  require store.has(number), number >= store.stacked_from
+  require every later: Int {
+    if later > number { not store.has(later) }
+  }
+
+  claim every at, other in store.order.numbers {
+    other == number or store.starts[other] + store.records[at].size <= store.starts[number]
+  }
+
+  top = store.place_of(number)
+  prove store.records[top].size > 0
+  prove every other in store.order.numbers { store.has(other) and other <= number }
+  prove every other in store.order.numbers {
+    other == number or store.starts[other] < store.starts[number]
+  }
+}
+
 // Records that are aligned and apart have room for their padding, in whatever order they lie.
 proof fn stored_records_fit(
   bytes: [u8],
