@@ -420,6 +420,7 @@ pub fn bytes_come_back<L: Layout>(edit store: Store<L>, steps: [TryStep<L>]) -> 
 
   from = store.next_number()
   for step in steps {
+    // Neither kind of step moves a record, so those that were added stay after all the others.
     invariant store.is_stacked_from(from)
 
     take_step(edit store, step)
@@ -458,12 +459,8 @@ pub fn try_and_take_back<L: Layout>(edit store: Store<L>, steps: [TryStep<L>])
     if step is :take_back(inner) and inner < from { continue }  // That wouldn't be inside the try.
     spec earlier = store
     take_step(edit store, step)
-    proof if not identical(store, earlier) {
-      if step is :take_back(inner) {
-        stores.try_takes_back(before, earlier, store, inner)
-      } else {
-        stores.try_adds(before, earlier, store)
-      }
+    proof if step is not :take_back(_) and not identical(store, earlier) {
+      stores.try_adds(before, earlier, store)
     }
   }
 
@@ -485,8 +482,8 @@ pub fn repeat_tries<L: Layout>(
   if store.next_number() == from { return true }
 
   size = store.size()
-  proof shapes.padding_is_relative(size, 0, L.shape.align)
   for steps in later {
+    // The size is now aligned, so a try has no padding to add.
     invariant store.size() == size
 
     try_and_take_back(edit store, steps)

@@ -60,12 +60,7 @@ proof fn newest_lies_last<L: Layout>(store: Store<L>, number: Int) {
     other == number or store.starts[other] + store.records[at].size <= store.starts[number]
   }
 
-  top = store.place_of(number)
-  prove store.records[top].size > 0
   prove every other in store.order.numbers { store.has(other) and other <= number }
-  prove every other in store.order.numbers {
-    other == number or store.starts[other] < store.starts[number]
-  }
 }
 
 // Records that are aligned and apart have room for their padding, in whatever order they lie.
@@ -84,11 +79,11 @@ proof fn stored_records_fit(
 
   top = numbers.find_max_by(number => starts[number]) else return
   start = starts[numbers[top]]
-  prove records[top].size > 0
+
+  // The others all end by the start of the one that lies last.
   prove every at, number in numbers { at == top or starts[number] + records[at].size <= start }
   stored_records_fit(bytes, shape, starts, numbers.without(top), records.without(top), start)
   shapes.padding_is_relative(start, records[top].size, shape.align)
-  shapes.padding_is_relative(start, 0, shape.align)
   shapes.multiples_are_apart(
     rounded_up(start + records[top].size, shape.align),
     rounded_up(end, shape.align),
@@ -107,13 +102,8 @@ proof fn one_number_fewer(numbers: [u32], limit: Int, at: Int) {
 
   lower_limit_decides(numbers, limit, limit + 1)
   if at < before.size {
-    prove before == before[..at] + [before[at]] + before[at + 1..]
     filter_all(before[..at], number => number < limit)
     filter_all(before[at + 1..], number => number < limit)
-    filter_join(before[..at], [before[at]], number => number < limit)
-    filter_join(before[..at] + [before[at]], before[at + 1..], number => number < limit)
-  } else {
-    filter_all(before, number => number < limit)
   }
 }
 

@@ -49,11 +49,7 @@ internal spec fn Store.is_trying(self, before: Store<L>) -> Bool {
     }
 }
 
-internal proof fn try_begins<L: Layout>(store: Store<L>) {
-  claim store.is_trying(store)
-
-  filter_all(store.numbers(), number => number < store.next_number())
-}
+internal proof fn try_begins<L: Layout>(store: Store<L>) { claim store.is_trying(store) }
 
 internal proof fn try_adds<L: Layout>(began: Store<L>, before: Store<L>, after: Store<L>) {
   require before.is_trying(began), after.has_one_more_than(before)
@@ -101,11 +97,4 @@ proof fn filter_skips(numbers: [u32], at: Int, limit: Int) {
   require 0 <= at < numbers.size, numbers[at] >= limit
   claim numbers.without(at).filter(number => number < limit)
     == numbers.filter(number => number < limit)
-
-  prove numbers == numbers[..at] + [numbers[at]] + numbers[at + 1..]
-  prove numbers.without(at) == numbers[..at] + numbers[at + 1..]
-
-  filter_join(numbers[..at], numbers[at + 1..], number => number < limit)
-  filter_join(numbers[..at], [numbers[at]], number => number < limit)
-  filter_join(numbers[..at] + [numbers[at]], numbers[at + 1..], number => number < limit)
 }
