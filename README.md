@@ -195,12 +195,18 @@ These hold for every shape, alignment and count. The rules about several calls a
 
 **Stores**
 - A store behaves like a plain list of numbered records. `add`, `add_before`, `replace` and `delete` make just that change to the list, and `count`, `first`, `last`, `before`, `after` and `read` give what's in it. What `read` returns is aligned, and overlaps no other record.
-- Until it's deleted, a number names the record that was last put there, and keeps its order among the others, through any change, compacting, saving and loading. Each addition gets the next number, and a deleted number never names a record again.
-- A call that takes a number is refused for it exactly when it names no record. An addition is otherwise refused exactly when 2^32 - 1 numbers have been given. No test goes that far, since it would take 64 GiB. A call that fails leaves the store as it was.
+- Until it's deleted or taken back, a number names the record that was last put there, and keeps its order among the others, through any change, compacting, saving and loading. Each addition gets the number that `next_number` gave, and a number that was deleted or taken back never names a record again.
+- Apart from `take_back`, a call that takes a number is refused for it exactly when it names no record. An addition is otherwise refused exactly when 2^32 - 1 numbers have been given. No test goes that far, since it would take 64 GiB. A call that fails leaves the store as it was.
 - Adding, replacing and deleting change no other record's offset, and a replacement that's no larger keeps its own.
 - After `compact` or `load`, or with only `add` since those or `new`, `as_list` succeeds. Whenever it does, it returns the bytes that finishing each record in order would give. `compacted_size` is always the size of those bytes.
 - `save` writes the form that's described above, and two stores save the same bytes exactly when they have the same records, numbers, order and next number.
 - `load` accepts exactly the bytes that are some store's saved form, and gives a store that agrees with it in those four, and of which all of this is true. It refuses a saved store that's cut short anywhere, or has anything after its end.
+
+**Taking back**
+- `take_back` leaves no record that had its number or a higher one, and returns how many it removed. The others keep their bytes, order and offsets, the next number stays, and the store gets no larger.
+- It fails exactly when the number is below 0 or above the next one. If it fails or removes nothing, it changes nothing. Otherwise `as_list` is refused.
+- If records have only been added and taken back since the number was given, the store then ends where the oldest removed record started.
+- A try that only adds records, with any other tries inside it, leaves the records, their order and their offsets as they were once it's taken back. The size is as it was if nothing was added, and is otherwise rounded up to the shape's `align`. After one such try has added a record, any number of further ones leave the size the same.
 
 **Panics and memory**
 - Whatever the stored bytes are, the check never panics, and nor does any lookup in a record that it accepted. `Finished.each` comes to an end without a panic, which is proved with a closure that does nothing.
@@ -215,8 +221,8 @@ These hold for every shape, alignment and count. The rules about several calls a
 
 ## What's only tested
 - That `Finished.each` stops when your closure fails.
-- Which reason a `Malformed` gives when more than one is true, which reason an `Unloadable` gives, and which number a `NoRecord` names.
-- How long a store's calls take. test/million.stet edits, saves and loads a million records, which takes about 0.2 s. The 16 bytes for each number were measured by hand.
+- Which reason a `Malformed` gives when more than one is true, which reason an `Unloadable` gives, and which number a `NoRecord` or a `NumberOutOfRange` names.
+- How long a store's calls take. test/million.stet edits, saves and loads a million records, which takes about 0.2 s. test/tries.stet takes 200,000 tries back from a million, in about 0.1 s. The 16 bytes for each number were measured by hand.
 - That `load` takes time and memory in proportion to its bytes. It checks their length before it allocates, and then takes at most 16 bytes for each of them.
 - How the spare room is shared out, so that arrays that grow at steady rates seldom move. The tests have up to 16 arrays.
 
