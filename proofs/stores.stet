@@ -74,6 +74,7 @@ proof fn stored_records_fit(
 ) {
   require are_finished(records, shape), are_stored(bytes, shape, starts, numbers, records)
   require end >= 0, every at, number in numbers { starts[number] + records[at].size <= end }
+  require numbers.size <= max_numbers
   decreases records.size
   claim padded_sum(records, shape) <= rounded_up(end, shape.align)
 
