@@ -172,44 +172,47 @@ bench/main.stet compares it with a list for each array. To run it: `stet build b
 So on small nodes it saves allocations and not much time: an open record is one allocation, and a finished one costs 4 bytes for each array, plus padding. Huge arrays are slower than lists, because a block has to be filled completely before it's replaced, which takes several slides. That cost rises steeply with the number of arrays, if they're huge and are filled one after another. NOTES.md has figures.
 
 ## What's proved
-These hold for every shape, alignment and count. The rules about several calls are in proved.stet.
+These hold for every shape, alignment and count. Arrays always stay in the order that you declared, so "can't fit" means in that order. "The limit" is 2^32 - 1 bytes. The rules about several calls are in proved.stet.
 
 **Growing and shrinking**
-- A record is *intact* if every array is aligned, inside the block, and apart from the header and the other arrays. `blocks.is_intact` tests exactly that, and a Record is always intact.
+- A record is *intact* if every array is aligned, in order, inside the block, and apart from the header and the other arrays. `blocks.is_intact` tests exactly that, and a Record is always intact.
 - After `blocks.resize`, `blocks.resize_into`, or a Record's `resize`, `push`, `extend`, `insert`, `remove` or `truncate`, the record is intact. The array has just the items that a list would have, and the fields and the other arrays have the bytes that they had. `init`, `new` and `clear` leave empty arrays and fields of zeros.
 - Writing through `blocks.fields` or `blocks.items` leaves the record intact, and changes no other array.
 - A block that you lengthen where it is, within the limit, holds the same record and needs the same room.
-- `blocks.resize` and `blocks.resize_into` fail exactly when the arrays can't fit. They then name the smallest block that would do, or say `TooLarge` if that would pass 2^32 - 1 bytes. A Record fails exactly in that last case, and otherwise gets a larger block exactly when the arrays can't fit. That block is twice as large, up to the limit, or as large as the record needs if that's more. A call that fails changes no byte.
-- When an array grows within its block, no arrangement of the arrays in the same order would have moved fewer bytes. That counts the arrays whose offset changes. Shrinking moves none.
-- `Shape.block_size` and `Shape.finished_size` give the exact size, and refuse exactly the counts that would pass 2^32 - 1 bytes.
+- `blocks.resize` and `blocks.resize_into` fail exactly when the arrays can't fit. They then name the smallest block that would do, or say `TooLarge` if that would pass the limit. A call that fails changes no byte.
+- A Record refuses a change exactly when it would pass the limit, and then changes no byte. Otherwise it gets a larger block exactly when the arrays can't fit. That block is twice as large, up to the limit, or as large as the record needs if that's more.
+- Shrinking moves no array. When an array grows within its block, no other arrangement would have moved fewer bytes, counting each array whose offset changes. That's about one change, and not the total: in a full block, shrinking one array and growing another in turn can move a whole array every time.
+- `Shape.block_size` and `Shape.finished_size` give the exact size, and refuse exactly the counts that would pass the limit.
 
 **Finished records**
 - `finished.squeeze` and `Record.finish` write the same bytes: the fields, and then the counts and each array, each after as few zeros as will align it. So equal records have equal bytes, whatever else is in their blocks. They change no byte around those, except that `finish` first pads the list with zeros. `squeeze` fails exactly when its target is too small, and then changes nothing.
 - What they write is accepted, and reads back with the same fields, counts and items, whatever is stored around it. For `squeeze`, you have to choose an aligned start.
-- The check of a stored record accepts exactly those whose start is aligned and whose counts fit both the bytes and the limit, and the reason that it gives for refusing one is true. Each array of an accepted record is aligned, and lies inside the record, after the header and the arrays before it.
-- `Finished.each` visits the record at 0, and then the one at the next aligned offset after each, once and in order. It succeeds when that offset is at or past the end of the bytes, and fails where the check does. That's proved with a closure that watches the order.
+- `Finished.at` and `finished.record_at` accept a record exactly when its start is aligned and its counts fit both the bytes and the limit. The reason that they give for refusing one is true.
+- Each array of an accepted record is aligned, and lies inside the record, after the header and the arrays before it. That's proved of the offsets from the module `finished`. The method `Finished.offset` passes those on, but no proof or test checks that it gives the same number.
+- `Finished.each` visits the record at 0, and then the one at the next aligned offset after each, once and in order. It fails where `Finished.at` would, and succeeds once that offset is at or past the end of the bytes. So it doesn't notice a list that's cut between two records.
 
 **Reopening**
 - After `finished.reopen` or `Record.reopen`, the record is intact, and has the finished one's fields, counts and items. Finishing it again gives the same fields and items, and for a record from a store, the same bytes.
-- `finished.reopen` fails exactly when the arrays can't fit. It then names the smallest block that would do, or says `TooLarge`. A Record fails exactly in that last case, keeps its block if they fit, and otherwise gets a larger one as it does when it grows. A call that fails changes no byte.
+- `finished.reopen` fails exactly when the arrays can't fit. It then names the smallest block that would do, or says `TooLarge`. `Record.reopen` fails exactly when the open record would pass the limit. It keeps its block if the arrays fit, and otherwise gets a larger one as it does when it grows. A call that fails changes no byte.
 
 **Stores**
 - A store behaves like a plain list of numbered records. `add`, `add_before`, `replace` and `delete` make just that change to the list, and `count`, `first`, `last`, `before`, `after` and `read` give what's in it. What `read` returns is aligned, and overlaps no other record.
 - Until it's deleted or taken back, a number names the record that was last put there, and keeps its order among the others, through any change, compacting, saving and loading. Each addition gets the number that `next_number` gave, and a number that was deleted or taken back never names a record again.
 - Apart from `take_back`, a call that takes a number is refused for it exactly when it names no record. An addition is otherwise refused exactly when 2^32 - 1 numbers have been given. No test goes that far, since it would take 64 GiB. A call that fails leaves the store as it was.
 - Adding, replacing and deleting change no other record's offset, and a replacement that's no larger keeps its own.
-- After `compact` or `load`, or with only `add` since those or `new`, `as_list` succeeds. Whenever it does, it returns the bytes that finishing each record in order would give. `compacted_size` is always the size of those bytes.
+- `as_list` succeeds if the only change since `new`, `compact` or `load` has been `add`. Whenever it succeeds, it returns the bytes that finishing each record in order would give. `compacted_size` is always the size of those bytes.
 - `save` writes the form that's described above, and two stores save the same bytes exactly when they have the same records, numbers, order and next number.
-- `load` accepts exactly the bytes that are some store's saved form, and gives a store that agrees with it in those four, and of which all of this is true. It refuses a saved store that's cut short anywhere, or has anything after its end.
+- `load` accepts exactly the bytes that are some store's saved form, and gives back that store's records, numbers, order and next number. All of these rules hold for a loaded store too. `load` refuses a saved store that's cut short anywhere, or has anything after its end.
 
 **Taking back**
 - `take_back` leaves no record that had its number or a higher one, and returns how many it removed. The others keep their bytes, order and offsets, the next number stays, and the store gets no larger.
-- It fails exactly when the number is below 0 or above the next one. If it fails or removes nothing, it changes nothing. Otherwise `as_list` is refused.
+- It fails exactly when the number is below 0 or above the next one. If it fails or removes nothing, it changes nothing. If it removes any, `as_list` is then refused.
 - If records have only been added and taken back since the number was given, the store then ends where the oldest removed record started.
-- A try that only adds records, with any other tries inside it, leaves the records, their order and their offsets as they were once it's taken back. The size is as it was if nothing was added, and is otherwise rounded up to the shape's `align`. After one such try has added a record, any number of further ones leave the size the same.
+- A try that only adds records, with any other tries inside it, leaves the records, their order and their offsets as they were once it's taken back.
+- If such a try added a record, `size()` is then the old size rounded up to the shape's `align`, and further tries leave it there. If it added none, `size()` is unchanged. `size()` doesn't count the bookkeeping, so the store's memory still grows with each record that you try.
 
 **Panics and memory**
-- Whatever the stored bytes are, the check never panics, and nor does any lookup in a record that it accepted. `Finished.each` comes to an end without a panic, which is proved with a closure that does nothing.
+- Whatever the stored bytes are, `Finished.at` and `finished.record_at` never panic, and nor does any lookup in a record that they accepted. `Finished.each` comes to an end without a panic.
 - A Shape's `new`, `block_size` and `finished_size`, `blocks.init`, `blocks.resize`, `blocks.resize_into`, `finished.squeeze`, and a Record's `new`, lookups, changes and `finish` never panic, apart from the mistakes that are checked at run time.
 - Nor do `finished.reopen` and `Record.reopen`, or a Store's `new`, `read`, `before`, `after`, `compacted_size`, changes and `save`. Whatever the bytes are, `load` comes to an end without a panic.
 - `blocks.resize`, `blocks.resize_into`, `finished.squeeze` and `finished.reopen` never allocate.
@@ -217,6 +220,7 @@ These hold for every shape, alignment and count. The rules about several calls a
 **Where the proofs stop**
 - They take it that your Layout's `index` returns. Nothing checks that it gives each array a different position.
 - They don't cover running out of memory, or what you do to the header of a block or a stored record of your own.
+- The rules about `Finished.each` are proved with closures that only watch, and don't cover what yours does.
 - If your program has claims that depend on a Record, its release proves the package's claims that they need again, for your Layout. That took a few seconds for a program like the demo.
 
 ## What's only tested
