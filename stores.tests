@@ -316,6 +316,17 @@ test "inlining is taken back if it doesn't pay, and kept if it does" {
   expect try_inlining(edit store, 2, [0, 1], 72) and store.walk() == [0, 1, 5, 6]
 }
 
+test "inlining that fails leaves no copy behind, and can be tried again" {
+  var store = usual_store()
+  store.delete(1)
+  expect try_inlining(edit store, 2, [0, 1], 1000) fails NoRecord { number: 1 }
+  expect store.walk() == [0, 2] and store.offsets() == [0, 72] and store.size() == 88
+
+  expect try_inlining(edit store, 2, [0], 1000)
+  expect store.walk() == [0, 4] and store.offsets() == [0, 88]
+  expect store.read(4).bytes == listed([a()])
+}
+
 type Count = u8 where it <= 5
 data Sample { fill: u8, operands: Count, labels: Count, note: Count }
 
