@@ -492,6 +492,48 @@ pub fn repeat_tries<L: Layout>(
   store.size() == size
 }
 
+// The try that README.md shows, which proved.tests compares with this one. Unless it pays, it
+// leaves none of its records behind, whichever step fails.
+pub fn try_inlining<L: Layout>(
+  edit store: Store<L>,
+  call: u32,
+  body: [u32],
+  max_bytes: Size,
+) -> Bool {
+  claim (succeeds and result) or has_same_records(store, old store)
+
+  (from, old_size) = (store.next_number(), store.size())
+  proof stores.try_begins(store)
+  var record = Record<L>.new()
+  for number in body {
+    invariant store.is_trying(old store)
+
+    record.reopen(store.read(number))
+    spec earlier = store
+    store.add_before(call, record)
+    proof stores.try_adds(old store, earlier, store)
+  }
+
+  if store.size() - old_size > max_bytes {
+    store.take_back(from)  // The records, their order and their offsets are as they were.
+    return false
+  }
+
+  store.delete(call)  // This waits until the try has paid, since it couldn't be taken back.
+  true
+}
+
+// Whether two stores have the same records, under the same numbers, in the same order and at the
+// same offsets.
+spec fn has_same_records<L: Layout>(store: Store<L>, before: Store<L>) -> Bool {
+  store.numbers() == before.numbers() and every number: Int {
+    if before.has(number) {
+      store.record_of(number) == before.record_of(number)
+        and store.start_of(number) == before.start_of(number)
+    }
+  }
+}
+
 // Adding at the end of a compact store gives the list that finishing the record onto its list
 // would. So a store's list is always the one that finishing each record in turn gives.
 pub fn add_like_finish<L: Layout>(edit store: Store<L>, record: Record<L>) -> Bool

@@ -1,4 +1,5 @@
 import ./instructions { Instruction, a, b, c, instruction, listed }
+import ./proved { try_inlining }
 
 fn store_of(records: [Record<Instruction>]) -> Store<Instruction> {
   var store = Store<Instruction>.new()
@@ -291,24 +292,6 @@ test "repeating a try takes no more bytes, whatever was done before it" {
   }
 }
 
-// The README's example.
-fn try_inlining(edit store: Store<Instruction>, call: u32, body: [u32], max_bytes: Size) -> Bool {
-  (from, old_size) = (store.next_number(), store.size())
-  var record = Record<Instruction>.new()
-  for number in body {
-    record.reopen(store.read(number))
-    store.add_before(call, record)
-  }
-
-  if store.size() - old_size > max_bytes {
-    store.take_back(from)  // The records, their order and their offsets are as they were.
-    return false
-  }
-
-  store.delete(call)  // This waits until the try has paid, since it couldn't be taken back.
-  true
-}
-
 test "inlining is taken back if it doesn't pay, and kept if it does" {
   var store = usual_store()
   expect not try_inlining(edit store, 2, [0, 1], 71)
@@ -484,4 +467,44 @@ test "a store behaves like a plain list, and an edit moves no other record" (
       expect store.read(number).start == before.read(number).start
     }
   }
+}
+
+test "inlining pays, or else leaves the records as they were and reports any failure" (
+  first: [Sample; 3],
+  step: Step,
+  max_bytes: u8,
+) {
+  var store = Store<Instruction>.new(), model = Model {}
+  for sample in first { take_step(edit store, edit model, :add(sample)) }
+  take_step(edit store, edit model, step)
+
+  // Each of these numbers is tried in each role, and the last has never been given.
+  numbers = [u32(0), 1, 2, 99]
+  for call in numbers {
+    expect_inlining(store, model, call, [], max_bytes)
+    for earlier in numbers {
+      for later in numbers {
+        expect_inlining(store, model, call, [earlier, later], max_bytes)
+      }
+    }
+  }
+}
+
+fn expect_inlining(
+  before: Store<Instruction>,
+  model: Model,
+  call: u32,
+  body: [u32],
+  max_bytes: Size,
+) {
+  var store = copy before
+  if model.place_of(call) is none or body.any(number => model.place_of(number) is none) {
+    expect try_inlining(edit store, call, body, max_bytes) fails NoRecord { .. }
+  } else if try_inlining(edit store, call, body, max_bytes) {
+    expect store.count() == before.count() + body.size - 1
+    return
+  }
+
+  expect_match(store, Model { ..model, next_number: store.next_number() })
+  expect store.offsets() == before.offsets() and store.size() <= before.size().round_up(8)
 }
