@@ -20,6 +20,7 @@ None.
 14. Taking back leaves no record that had that number or a higher one.
 15. A try that only adds records, once it's taken back, leaves the records, their order and their offsets as they were before it.
 16. However often I repeat such a try, the records take no more bytes than after the first.
+17. The try that README.md shows leaves none of its records behind unless it pays, and reports any failure.
 
 ## Other rules
 **Records**

@@ -91,24 +91,29 @@ fn run_pass(edit store: Store<Instruction>, check_stack: Record<Instruction>) {
 A number that names no record fails with `NoRecord`, and a call that fails changes nothing. Apart from `compact`, `save`, `load` and `take_back`, a call's average time depends only on its record's size. The bookkeeping takes 16 bytes for each number given, apart from room for growth. Replacing and deleting leave gaps, which `compact` gives back.
 
 ### Taking back a try
-Ask for the next number before you try something, and take back from it if the try doesn't pay. This copies a function's body in before a call of it, and keeps the copy only if it's small enough.
+Ask for the next number before you try something, and take back from it if the try doesn't pay or if any step fails. This copies a function's body in before a call of it, and keeps the copy only if it's small enough.
 
 ```stet
 fn try_inlining(edit store: Store<Instruction>, call: u32, body: [u32], max_bytes: Size) -> Bool {
   (from, old_size) = (store.next_number(), store.size())
   var record = Record<Instruction>.new()
-  for number in body {
-    record.reopen(store.read(number))
-    store.add_before(call, record)
+  {
+    for number in body {
+      record.reopen(store.read(number))
+      store.add_before(call, record)
+    }
+
+    if store.size() - old_size <= max_bytes {
+      store.delete(call)  // This comes last, since it couldn't be taken back.
+      return true
+    }
+  } catch problem {
+    store.take_back(from)  // A failure doesn't undo the steps before it.
+    fail problem
   }
 
-  if store.size() - old_size > max_bytes {
-    store.take_back(from)  // The records, their order and their offsets are as they were.
-    return false
-  }
-
-  store.delete(call)  // This waits until the try has paid, since it couldn't be taken back.
-  true
+  store.take_back(from)  // The records, their order and their offsets are as they were.
+  false
 }
 ```
 
@@ -210,6 +215,7 @@ These hold for every shape, alignment and count. Arrays always stay in the order
 - If records have only been added and taken back since the number was given, the store then ends where the oldest removed record started.
 - A try that only adds records, with any other tries inside it, leaves the records, their order and their offsets as they were once it's taken back.
 - If such a try added a record, `size()` is then the old size rounded up to the shape's `align`, and further tries leave it there. If it added none, `size()` is unchanged. `size()` doesn't count the bookkeeping, so the store's memory still grows with each record that you try.
+- Unless it returns true, the `try_inlining` above leaves the records, their order and their offsets as they were, whichever step fails. That it reports the failure, and what it leaves when it pays, are only tested.
 
 **Panics and memory**
 - Whatever the stored bytes are, `Finished.at` and `finished.record_at` never panic, and nor does any lookup in a record that they accepted. `Finished.each` comes to an end without a panic.

@@ -505,22 +505,27 @@ pub fn try_inlining<L: Layout>(
   (from, old_size) = (store.next_number(), store.size())
   proof stores.try_begins(store)
   var record = Record<L>.new()
-  for number in body {
-    invariant store.is_trying(old store)
+  {
+    for number in body {
+      invariant store.is_trying(old store)
 
-    record.reopen(store.read(number))
-    spec earlier = store
-    store.add_before(call, record)
-    proof stores.try_adds(old store, earlier, store)
+      record.reopen(store.read(number))
+      spec earlier = store
+      store.add_before(call, record)
+      proof stores.try_adds(old store, earlier, store)
+    }
+
+    if store.size() - old_size <= max_bytes {
+      store.delete(call)  // This comes last, since it couldn't be taken back.
+      return true
+    }
+  } catch problem {
+    store.take_back(from)  // A failure doesn't undo the steps before it.
+    fail problem
   }
 
-  if store.size() - old_size > max_bytes {
-    store.take_back(from)  // The records, their order and their offsets are as they were.
-    return false
-  }
-
-  store.delete(call)  // This waits until the try has paid, since it couldn't be taken back.
-  true
+  store.take_back(from)  // The records, their order and their offsets are as they were.
+  false
 }
 
 // Whether two stores have the same records, under the same numbers, in the same order and at the
