@@ -312,6 +312,9 @@ pub fn Store.take_back(edit self, from: Int) -> ignorable Size fails NumberOutOf
     invariant @was_taken_back_from(old self, number)
     invariant if @count() == old_count { identical(self, old self) } else { not @is_compact }
 
+    // Each pass removes a record, so none is spent on a number that's already gone.
+    decreases @count()
+
     proof one_number_fewer((old self).numbers(), number, @place_of(number))
     if @order.has(number) { @take_back_newest(number) }
   }

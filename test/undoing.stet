@@ -1,5 +1,6 @@
 // Takes back across a million numbers that are already gone, which would take minutes if a call's
 // cost grew with those.
+import random
 import trailing { Item, Layout, Record, Shape, Store }
 
 table Instruction | item: Item {
@@ -74,7 +75,41 @@ fn take_back_past_deleted(is_loaded: Bool) {
   check(store.compacted_size() == 16, "it would take 16 bytes once compacted")
 }
 
+// Whichever way the numbers went, taking back from old ones is quick.
+fn take_back_after_drawn_history(seed: Int) {
+  (deadline, c) = (Clock.monotonic() + 5s, instruction(3, []))
+  var store = Store<Instruction>.new(), rng = random.new(seed), numbers = List<u32>()
+  store.add(c)
+  for _ in 0..10 {
+    numbers.clear()
+    for _ in 0..20_000 { numbers.push(store.add(c)) }
+    oldest = numbers[0]
+    match rng.below(3) {
+      0 => numbers.reverse()
+      1 => rng.shuffle(edit numbers)
+      else => {}
+    }
+
+    for number in numbers.first_items(rng.below(2) * 10_000 + 10_000) { store.delete(number) }
+    match rng.below(4) {
+      0 => store = Store<Instruction>.load(store.save())
+      1 => store.compact()
+      else => {}
+    }
+
+    take_back(edit store, oldest, store.count() - 1, deadline)
+  }
+
+  for _ in 0..100_000 {
+    (from, added) = (u32(1 + rng.below(store.next_number())), rng.below(3))
+    for _ in 0..added { store.add_before(0, c) }
+    if added > 0 and rng.below(2) == 0 { store.delete(store.next_number() - 1) }
+    take_back(edit store, from, store.count() - 1, deadline)
+  }
+}
+
 fn main() {
+  for seed in 0..10 { take_back_after_drawn_history(seed) }
   undo_each_addition(adds_between: 0)
   undo_each_addition(adds_between: 1)
   empty_a_scratch_store()
