@@ -120,7 +120,7 @@ fn try_inlining(edit store: Store<Instruction>, call: u32, body: [u32], max_byte
 - Taking back undoes no replacement or deletion. One try can be inside another.
 - If you've only added records and taken them back since the number was given, the bytes come back at once: the store ends where the oldest removed record started, and keeps the memory for later records. Otherwise some may stay as gaps until you compact.
 - The numbers don't come back, so one that you kept can never name another record. Each still takes its 16 bytes of bookkeeping, and a byte when saved.
-- The call's time depends only on how far `from` is below the next number. So ask again before each try, and don't keep taking back from one old answer.
+- The call's time depends only on how many records it removes, however many numbers were deleted or taken back before. So you can unwind an undo list, or empty a scratch store with `take_back(0)`.
 
 ### The saved form
 Every u32 is little-endian, and there's nothing before, between or after these parts.
@@ -212,6 +212,7 @@ These hold for every shape, alignment and count. Arrays always stay in the order
 **Taking back**
 - `take_back` leaves no record that had its number or a higher one, and returns how many it removed. The others keep their bytes, order and offsets, the next number stays, and the store gets no larger.
 - It fails exactly when the number is below 0 or above the next one. If it fails or removes nothing, it changes nothing. If it removes any, `as_list` is then refused.
+- Each pass of its loop removes a record, and finding that record takes no search. The time of the whole call is only tested.
 - If records have only been added and taken back since the number was given, the store then ends where the oldest removed record started.
 - A try that only adds records, with any other tries inside it, leaves the records, their order and their offsets as they were once it's taken back.
 - If such a try added a record, `size()` is then the old size rounded up to the shape's `align`, and further tries leave it there. If it added none, `size()` is unchanged. `size()` doesn't count the bookkeeping, so the store's memory still grows with each record that you try.
@@ -232,7 +233,7 @@ These hold for every shape, alignment and count. Arrays always stay in the order
 ## What's only tested
 - That `Finished.each` stops when your closure fails.
 - Which reason a `Malformed` gives when more than one is true, which reason an `Unloadable` gives, and which number a `NoRecord` or a `NumberOutOfRange` names.
-- How long a store's calls take. test/million.stet edits, saves and loads a million records, which takes about 0.2 s. test/tries.stet takes 200,000 tries back from a million, in about 0.1 s. The 16 bytes for each number were measured by hand.
+- How long a store's calls take. test/million.stet edits, saves and loads a million records, which takes about 0.2 s. test/tries.stet takes 200,000 tries back from a million, in about 0.1 s, and test/undoing.stet takes back across a million numbers that are already gone. The 16 bytes for each number were measured by hand.
 - That `load` takes time and memory in proportion to its bytes. It checks their length before it allocates, and then takes at most 16 bytes for each of them.
 - How the spare room is shared out, so that arrays that grow at steady rates seldom move. The tests have up to 16 arrays.
 

@@ -1,6 +1,7 @@
 // Gives out numbers, and keeps some of them in an order. It's a doubly linked list that takes 8
 // bytes for each number given.
 
+import cost
 import ./headers { word_at }
 
 // How many numbers can be given. That leaves one u32 over, for a link that leads nowhere.
@@ -8,7 +9,8 @@ pub const max_numbers = 0xffff_ffff
 
 const nowhere: u32 = max_numbers
 
-// A number that isn't in the order links to itself.
+// A number that has left the order has itself as `next`. Consecutive ones make a run, and each end
+// of a run has the other end as `previous`, so that the whole run can be passed in one step.
 data Links { previous: u32, next: u32 }
 
 internal type Order {
@@ -21,44 +23,31 @@ internal type Order {
   pub readonly numbers: ProofOnly<List<u32>>,
 }
   claim @count == @numbers.size <= @links.size <= max_numbers
-  claim every later in 0..@numbers.size {
-    every earlier in 0..later { @numbers[earlier] != @numbers[later] }
-  }
   claim @head == link_to(@numbers, 0) and @tail == link_to(@numbers, @numbers.size - 1)
-  claim every at, number in @numbers {
-    number < @links.size
-      and @links[number].previous == link_to(@numbers, at - 1)
-      and @links[number].next == link_to(@numbers, at + 1)
-  }
-  claim every number, links in @links { links.next == number or @numbers.has(u32(number)) }
+  claim are_distinct(@numbers)
+  claim are_linked(@links, @numbers)
+  claim are_others_gone(@links, @numbers)
+  claim are_runs_marked(@links, @links.size)
 
-// Makes an empty order, which has already given some numbers.
-internal fn Order.new(given: u32 = 0) -> Order {
-  claim result.given() == given and result.numbers.size == 0
+internal fn Order.new() -> Order {
+  claim result.given() == 0 and result.numbers.size == 0
   claim never panics
 
-  links = List.filled_by(given, number => unlinked(u32(number)))
-  Order { links, head: nowhere, tail: nowhere, count: 0, numbers: proof_only([]) }
+  Order { links: [], head: nowhere, tail: nowhere, count: 0, numbers: proof_only([]) }
 }
 
 inline fn unlinked(number: u32) -> Links { Links { previous: number, next: number } }
 
-internal inline fn Order.given(self) -> Size { @links.size }
-
-// Returns the next number, which isn't in the order yet, or none if they've all been given.
-internal inline fn Order.give(edit self) -> u32? {
-  claim (result is none) == ((old self).given() == max_numbers)
-  claim if result is some(number) {
-    number == (old self).given() and @given() == number + 1 and @numbers == old @numbers
-  } else {
-    identical(self, old self)
-  }
-
-  if @links.size >= max_numbers { return none }
-  number = u32(@links.size)
-  @links.push(unlinked(number))
-  number
+inline fn is_gone(links: [Links], number: Int) -> Bool {
+  0 <= number < links.size and links[number].next == number
 }
+
+inline fn mark_run(edit links: [Links], first: u32, last: u32) {
+  links[first].previous = last
+  links[last].previous = first
+}
+
+internal inline fn Order.given(self) -> Size { @links.size }
 
 internal inline fn Order.has(self, number: Int) -> Bool {
   claim result == @holds(number)
@@ -92,31 +81,53 @@ internal inline fn Order.after(self, number: Int) -> u32? {
   followed(@links[number].next)
 }
 
+// Returns the highest number that's in the order.
+internal inline fn Order.highest(self) -> u32? {
+  claim if result is some(number) { @holds(number) }
+  claim every other: Int {
+    if @holds(other) { result is some(number) and other <= number }
+  }
+
+  claim cost.steps() == 0
+
+  top = @links.size - 1
+  u32.of(if is_gone(@links, top) { Int(@links[top].previous) - 1 } else { top })
+}
+
 inline fn followed(link: u32) -> u32? {
   if link == nowhere { none } else { link }
 }
 
-// Puts a number just before another, or last if that's none.
-internal fn Order.insert(edit self, number: u32, before: u32?) {
-  require number < @given(), not @has(number)
+// Gives the next number, and puts it just before another, or last if that's none. Returns none if
+// they've all been given.
+internal fn Order.add(edit self, before: u32?) -> u32? {
   require if before is some(other) { @has(other) }
   spec at = if before is some(other) { (old self).place_of(other) } else { old @numbers.size }
-  claim @numbers == (old @numbers)[..at] + [number] + (old @numbers)[at..]
-  claim @given() == (old self).given()
+  claim (result is none) == ((old self).given() == max_numbers)
+  claim if result is some(number) {
+    number == (old self).given()
+      and @given() == number + 1
+      and @numbers == (old @numbers)[..at] + [number] + (old @numbers)[at..]
+  } else {
+    identical(self, old self)
+  }
+
   claim every other: Int {
-    @holds(other) == (other == number or (old self).holds(other))
+    @holds(other) == ((result is some(number) and other == number) or (old self).holds(other))
   }
 
   claim never panics
 
+  if @links.size >= max_numbers { return none }
+  number = u32(@links.size)
   next = before else nowhere
   previous = if next == nowhere { @tail } else { @links[next].previous }
-  @links[number] = Links { previous, next }
+  @links.push(Links { previous, next })
   if previous == nowhere { @head = number } else { @links[previous].next = number }
   if next == nowhere { @tail = number } else { @links[next].previous = number }
   @count += 1
   @numbers = proof_only(@numbers[..at] + [number] + @numbers[at..])
-  proof pigeonhole_in_range(@numbers, each => each, 0, @links.size)
+  number
 }
 
 internal fn Order.remove(edit self, number: u32) {
@@ -127,6 +138,7 @@ internal fn Order.remove(edit self, number: u32) {
     @holds(other) == (other != number and (old self).holds(other))
   }
 
+  claim cost.steps() == 0
   claim never panics
 
   Links { previous, next } = @links[number]
@@ -135,6 +147,15 @@ internal fn Order.remove(edit self, number: u32) {
   @links[number] = unlinked(number)
   @count -= 1
   @numbers = proof_only(@numbers.without(at))
+
+  // The number joins any runs that are beside it.
+  first = if is_gone(@links, Int(number) - 1) { @links[number - 1].previous } else { number }
+  last = if is_gone(@links, Int(number) + 1) { @links[number + 1].previous } else { number }
+  prove are_distinct(@numbers)
+    and are_linked(@links, @numbers)
+    and are_others_gone(@links, @numbers)
+  prove is_run(@links, @links.size, first, last)
+  mark_run(edit @links, first, last)
 }
 
 // Adds a byte for each number given, which is 1 if it's in the order and 0 if not, and then the
@@ -177,34 +198,100 @@ internal fn Order.load(flags: [u8], listed: [u8]) -> Order? {
 
   claim never panics
 
-  var order = Order.new(u32(flags.size))
+  var links = List.filled_by(flags.size, number => unlinked(u32(number)))
+  var head = nowhere, tail = nowhere
+  spec var numbers = List<u32>()
   for at in 0..listed.size / 4 {
-    invariant order.given() == flags.size and order.numbers.size == at
-    invariant every earlier in 0..at { word_at(listed, 4 * earlier) == order.numbers[earlier] }
+    invariant links.size == flags.size and numbers.size == at
+    invariant are_distinct(numbers)
+      and are_linked(links, numbers)
+      and are_others_gone(links, numbers)
+    invariant head == link_to(numbers, 0) and tail == link_to(numbers, at - 1)
+    invariant every earlier in 0..at { word_at(listed, 4 * earlier) == numbers[earlier] }
 
     number = listed.load_le32(4 * at)
     prove number == word_at(listed, 4 * at)
-    if number >= flags.size or order.has(number) { return none }
-    order.insert(number, before: none)
+    if not is_gone(links, number) { return none }
+    links[number] = Links { previous: tail, next: nowhere }
+    if tail == nowhere { head = number } else { links[tail].next = number }
+    tail = number
+    spec numbers += [number]
   }
 
   prove every original: Order {
-    if original.is_saved_as(flags, listed) { original.numbers == order.numbers }
+    if original.is_saved_as(flags, listed) { original.numbers == numbers }
   }
 
+  var run_start = 0
   for number, flag in flags {
-    invariant every earlier in 0..number { flags[earlier] == order.flag_of(earlier) }
+    invariant links.size == flags.size
+      and are_linked(links, numbers)
+      and are_others_gone(links, numbers)
+    invariant every earlier in 0..number { flags[earlier] == u8(not is_gone(links, earlier)) }
+    invariant are_runs_marked(links, number) and 0 <= run_start <= number
+    invariant run_start == number or is_run(links, number, run_start, number - 1)
+    invariant not is_in_run(links, number, run_start - 1)
 
-    if flag != u8(order.has(number)) { return none }
+    if flag != u8(not is_gone(links, number)) { return none }
+    if flag == 1 {
+      run_start = number + 1
+    } else {
+      mark_run(edit links, u32(run_start), u32(number))
+    }
   }
 
-  order
+  proof pigeonhole_in_range(numbers, each => each, 0, links.size)
+  Order { links, head, tail, count: listed.size / 4, numbers: proof_only(numbers) }
 }
 
 // The claims are written in these terms.
 
 spec fn link_to(numbers: [u32], at: Int) -> Int {
   if 0 <= at < numbers.size { numbers[at] } else { max_numbers }
+}
+
+spec fn are_distinct(numbers: [u32]) -> Bool {
+  every later in 0..numbers.size {
+    every earlier in 0..later { numbers[earlier] != numbers[later] }
+  }
+}
+
+// Whether each of these numbers links to its neighbors.
+spec fn are_linked(links: [Links], numbers: [u32]) -> Bool {
+  every at, number in numbers {
+    number < links.size
+      and links[number].previous == link_to(numbers, at - 1)
+      and links[number].next == link_to(numbers, at + 1)
+  }
+}
+
+spec fn are_others_gone(links: [Links], numbers: [u32]) -> Bool {
+  every number, each in links {
+    each.next == number or (number <= max_numbers and numbers.has(u32(number)))
+  }
+}
+
+// Whether each end of each run leads to the other, among the numbers below `end`.
+spec fn are_runs_marked(links: [Links], end: Int) -> Bool {
+  every number in 0..min(end, links.size) {
+    if links[number].next == number {
+      other = links[number].previous
+      (is_in_run(links, end, number - 1) or is_run(links, end, number, other))
+        and (is_in_run(links, end, number + 1) or is_run(links, end, other, number))
+    }
+  }
+}
+
+// Whether the numbers from `first` to `last` are all gone, and those on either side of them aren't.
+spec fn is_run(links: [Links], end: Int, first: Int, last: Int) -> Bool {
+  first <= last
+    and (every number in first..=last { is_in_run(links, end, number) })
+    and not is_in_run(links, end, first - 1)
+    and not is_in_run(links, end, last + 1)
+}
+
+spec fn is_in_run(links: [Links], end: Int, number: Int) -> Bool {
+  0 <= number < min(end, links.size) and links[number].next == number
 }
 
 internal spec fn Order.holds(self, number: Int) -> Bool { @place_of(number) < @numbers.size }

@@ -219,8 +219,7 @@ fn Store.insert(edit self, record: Record<L>, before: u32?) -> u32 fails OutOfNu
   claim never panics
 
   proof starts_are_inside(@bytes, L.shape, @starts, @order, @records)
-  number = @order.give() else fail OutOfNumbers {}
-  @order.insert(number, before)
+  number = @order.add(before) else fail OutOfNumbers {}
   start = record.finish(edit @bytes)
   @starts.push(start)
   proof stays_stacked(old @starts, old @order, @order, @stacked_from, start)
@@ -308,17 +307,21 @@ pub fn Store.take_back(edit self, from: Int) -> ignorable Size fails NumberOutOf
   if not 0 <= from <= @next_number() { fail NumberOutOfRange { number: from } }
 
   old_count = @count()
-  for number in reverse from..@next_number() {
-    invariant @was_taken_back_from(old self, number)
+  spec var lowest = Int(@next_number())
+  while @order.highest() is some(number) and number >= from {
+    invariant from <= lowest and @was_taken_back_from(old self, lowest)
     invariant if @count() == old_count { identical(self, old self) } else { not @is_compact }
 
     // Each pass removes a record, so none is spent on a number that's already gone.
     decreases @count()
 
+    proof gone_numbers_are_skipped(old self, self, lowest, number + 1)
     proof one_number_fewer((old self).numbers(), number, @place_of(number))
-    if @order.has(number) { @take_back_newest(number) }
+    @take_back_newest(number)
+    spec lowest = number
   }
 
+  proof gone_numbers_are_skipped(old self, self, lowest, from)
   proof split_by_number((old self).numbers(), from)
   old_count - @count()
 }

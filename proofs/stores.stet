@@ -108,6 +108,28 @@ proof fn one_number_fewer(numbers: [u32], limit: Int, at: Int) {
   }
 }
 
+// Taking back from a lower number comes to the same, if those in between name no record.
+proof fn gone_numbers_are_skipped<L: Layout>(
+  before: Store<L>,
+  after: Store<L>,
+  from: Int,
+  lower: Int,
+) {
+  require lower <= from, after.was_taken_back_from(before, from)
+  require every number: Int {
+    if after.has(number) { number < lower }
+  }
+
+  claim after.was_taken_back_from(before, lower)
+
+  lower_limit_decides(before.numbers(), lower, from)
+  prove every number in after.numbers() { after.has(number) and number < lower }
+  filter_all(after.numbers(), number => number < lower)
+  prove every oldest: Int {
+    if before.is_oldest_from(oldest, lower) { before.is_oldest_from(oldest, from) }
+  }
+}
+
 proof fn lower_limit_decides(numbers: [u32], limit: Int, higher: Int) {
   require limit <= higher
   decreases numbers.size
