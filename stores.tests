@@ -292,6 +292,39 @@ test "repeating a try takes no more bytes, whatever was done before it" {
   }
 }
 
+test "a replacement for the record at the store's end stays there, wherever it is in the order" {
+  var store = usual_store()
+  for (number, record, start, size) in [
+    (2, b(), 72, 112),
+    (0, b(), 112, 152),
+    (0, c(), 112, 128),
+    (2, a(), 72, 128),
+    (2, b(), 128, 168),
+  ] {
+    store.replace(number, record)
+    expect store.read(number).start == start and store.size() == size
+  }
+
+  expect store.walk() == [0, 1, 2]
+  expect store.as_list() fails NotCompacted {}
+  store.compact()
+  expect store.size() == 96 and store.as_list() == listed([c(), b(), b()])
+}
+
+test "a record is at the store's end if only padding follows it, and isn't if a gap does" {
+  var store = store_of([a(), b()])
+  store.take_back(1)
+  expect store.size() == 32
+  store.replace(0, b())
+  expect store.read(0).start == 0 and store.size() == 40
+
+  expect store.add(c()) == 2 and store.add(a()) == 3 and store.offsets() == [0, 40, 56]
+  store.delete(3)
+  expect store.size() == 84
+  store.replace(2, a())
+  expect store.read(2).start == 88 and store.size() == 116
+}
+
 test "inlining is taken back if it doesn't pay, and kept if it does" {
   var store = usual_store()
   expect not try_inlining(edit store, 2, [0, 1], 71)
