@@ -386,6 +386,43 @@ pub fn change_other_records<L: Layout>(
   }
 }
 
+// However often the record at a store's end is replaced, the store ends with just the last
+// replacement, at the same offset, and no other record changes.
+pub fn replace_at_end<L: Layout>(edit store: Store<L>, number: Int, records: [Record<L>])
+    fails NoRecord {
+  proved require store.is_at_end(number)
+  spec before = old store
+  claim succeeds and store.numbers() == before.numbers()
+  claim if records.last() is some(last) {
+    store.record_of(number) == last.squeezed()
+      and store.size() == before.start_of(number) + last.squeezed().size
+  }
+
+  claim every other: Int {
+    if before.has(other) {
+      store.start_of(other) == before.start_of(other)
+        and (other == number or store.record_of(other) == before.record_of(other))
+    }
+  }
+
+  for done, record in records {
+    invariant store.is_at_end(number) and store.numbers() == before.numbers()
+    invariant if done > 0 {
+      store.record_of(number) == records[done - 1].squeezed()
+        and store.size() == before.start_of(number) + records[done - 1].squeezed().size
+    }
+
+    invariant every other: Int {
+      if before.has(other) {
+        store.start_of(other) == before.start_of(other)
+          and (other == number or store.record_of(other) == before.record_of(other))
+      }
+    }
+
+    store.replace(number, record)
+  }
+}
+
 pub type TryStep<L: Layout> = add(Record<L>) | add_before(Int, Record<L>) | take_back(Int)
 
 // Takes a step, and carries on if it's refused.

@@ -248,8 +248,14 @@ pub fn Store.replace(edit self, number: Int, record: Record<L>) fails NoRecord {
       and @moved_only(old self, number)
   }
 
-  claim if record.squeezed().size <= (old self).record_of(number).size {
-    @start_of(number) == (old self).start_of(number) and @size() == (old self).size()
+  claim if succeeds {
+    if (old self).is_at_end(number) {
+      @start_of(number) == (old self).start_of(number) and @ends_with(number)
+    } else if record.squeezed().size <= (old self).record_of(number).size {
+      @start_of(number) == (old self).start_of(number) and @size() == (old self).size()
+    } else {
+      @start_of(number) == rounded_up((old self).size(), L.shape.align) and @ends_with(number)
+    }
   }
 
   claim never panics
@@ -432,6 +438,16 @@ internal spec fn Store.record_of(self, number: Int) -> [u8] {
 }
 
 internal spec fn Store.start_of(self, number: Int) -> Int { @starts.get(number) else 0 }
+
+// Whether nothing follows a record but, at most, the padding that a next one would need.
+internal spec fn Store.is_at_end(self, number: Int) -> Bool {
+  @has(number) and @size() <= rounded_up(@start_of(number) + @record_of(number).size, L.shape.align)
+}
+
+// Whether nothing at all follows it.
+spec fn Store.ends_with(self, number: Int) -> Bool {
+  @size() == @start_of(number) + @record_of(number).size
+}
 
 internal spec fn Store.list(self) -> [u8] { end_to_end(@records, L.shape) }
 

@@ -422,10 +422,19 @@ fn take_step(edit store: Store<Instruction>, edit model: Model, step: Step) {
     }
     :replace(number, sample) => if model.place_of(number) is some(at) {
       (start, size) = (store.read(number).start, store.read(number).bytes.size)
+      (new_size, end) = (listed([sample.record()]).size, store.size())
+      expected = if end <= (start + size).round_up(8) {
+        (start, start + new_size)
+      } else if new_size <= size {
+        (start, end)
+      } else {
+        (end.round_up(8), end.round_up(8) + new_size)
+      }
+
       store.replace(number, sample.record())
       model.entries[at].record = sample.record()
       model.only_tried_since.clear()
-      expect store.read(number).start == start or store.read(number).bytes.size > size
+      expect (store.read(number).start, store.size()) == expected
     } else {
       expect store.replace(number, sample.record()) fails NoRecord { number }
     }
