@@ -22,6 +22,7 @@ None.
 16. However often I repeat such a try, the records take no more bytes than after the first.
 17. The try that README.md shows leaves none of its records behind unless it pays, and reports any failure.
 18. On average, taking back costs time only for the records that it removes, however many numbers were deleted or taken back earlier, even before saving and loading.
+19. However often I replace the record at a store's end, it leaves no gap, and no other record changes.
 
 ## Other rules
 **Records**
@@ -47,7 +48,7 @@ None.
 **Stores**
 - A store gives out at most 2^32 - 1 numbers, and has no other limit. Its bookkeeping takes 16 bytes for each number given, apart from room for growth. Once they've all been given, the next number is 2^32 - 1, which no record gets.
 - Adding, reading, replacing, deleting and asking about the order take time that depends, on average, only on that record's size.
-- A replacement that's no larger than the record that's there now stays at its offset. A larger one goes after all the others, as every added record does, whatever its place in the order. Gaps aren't reused, and only compacting and taking back make a store smaller.
+- Away from the store's end, a replacement stays at its offset if it's no larger than the record that's there now. A larger one goes after all the others, as every added record does, whatever its place in the order. Gaps aren't reused, and only compacting, taking back and replacing the record at the end make a store smaller.
 - Taking back removes each record from a number on, and counts those that were still there. It undoes no replacement or deletion. A number below 0 or above the next one is refused, and a call that removes nothing changes nothing.
 - Taking back leaves the next number as it is, since no number is given twice. So each record that was tried still costs its bookkeeping, and a byte in the saved form.
 - If a store has had only additions and takings back since a number was given, taking back from it ends the store where the oldest removed record started, so the padding before that record stays. Otherwise the removed records may stay as gaps. The store keeps the memory, for later records.

@@ -79,7 +79,7 @@ fn run_pass(edit store: Store<Instruction>, check_stack: Record<Instruction>) {
 | `Store<L>.new()` | Makes an empty store. |
 | `add(record)`, `add_before(number, record)` | Add a squeezed copy of an open record, and return its number, which is a u32. They fail with `OutOfNumbers` once 2^32 - 1 have been given. |
 | `read(number)` | Returns a `Finished` without copying it. Its `start` is its offset in the store. |
-| `replace(number, record)`, `delete(number)` | Change one record, and move no other. A replacement that's no larger stays at its offset. |
+| `replace(number, record)`, `delete(number)` | Change one record, and move no other. A replacement stays at its offset if it's no larger, or if the record is at the store's end. |
 | `next_number()` | Says which number the next record will get. |
 | `take_back(from)` | Removes each record whose number is `from` or higher, and returns how many there were. It fails with `NumberOutOfRange` if `from` is below 0 or above the next number. |
 | `count()`, `first()`, `last()`, `before(number)`, `after(number)` | Say how many records there are, and give the numbers in their order, or none at an end. |
@@ -88,7 +88,11 @@ fn run_pass(edit store: Store<Instruction>, check_stack: Record<Instruction>) {
 | `as_list()` | Returns those bytes, for `Finished.each`. It fails with `NotCompacted` if there has been any change but `add` since the store was made, loaded or compacted. Taking a record back is such a change. |
 | `save()`, `Store<L>.load(bytes)` | Turn a store into bytes and back. `load` fails with `Unloadable`, which gives the reason. |
 
-A number that names no record fails with `NoRecord`, and a call that fails changes nothing. Apart from `compact`, `save`, `load` and `take_back`, a call's average time depends only on its record's size. The bookkeeping takes 16 bytes for each number given, apart from room for growth. Replacing and deleting leave gaps, which `compact` gives back.
+A number that names no record fails with `NoRecord`, and a call that fails changes nothing. Apart from `compact`, `save`, `load` and `take_back`, a call's average time depends only on its record's size. The bookkeeping takes 16 bytes for each number given, apart from room for growth.
+
+A record is *at the store's end* if nothing follows it but, at most, the padding that a next record would need. That's about where its bytes lie, and not its place in the order. Its replacement, of any size, stays at its offset, and the store then ends where the replacement does.
+
+**Other replacements can leave large gaps,** and so can deleting. A larger replacement goes after all the others and leaves the whole old record behind, so growing two records in turn leaves a copy at every edit. Gaps aren't reused until you call `compact`, which changes the offsets and takes time for the whole store. Call it after a pass, and during a long one whenever `size()` is more than twice `compacted_size()`. Both are quick to ask. Don't compact in the middle of a try, whose bytes could then stay as gaps.
 
 ### Taking back a try
 Ask for the next number before you try something, and take back from it if the try doesn't pay or if any step fails. This copies a function's body in before a call of it, and keeps the copy only if it's small enough.
@@ -204,7 +208,8 @@ These hold for every shape, alignment and count. Arrays always stay in the order
 - A store behaves like a plain list of numbered records. `add`, `add_before`, `replace` and `delete` make just that change to the list, and `count`, `first`, `last`, `before`, `after` and `read` give what's in it. What `read` returns is aligned, and overlaps no other record.
 - Until it's deleted or taken back, a number names the record that was last put there, and keeps its order among the others, through any change, compacting, saving and loading. Each addition gets the number that `next_number` gave, and a number that was deleted or taken back never names a record again.
 - Apart from `take_back`, a call that takes a number is refused for it exactly when it names no record. An addition is otherwise refused exactly when 2^32 - 1 numbers have been given. No test goes that far, since it would take 64 GiB. A call that fails leaves the store as it was.
-- Adding, replacing and deleting change no other record's offset, and a replacement that's no larger keeps its own.
+- Adding, replacing and deleting change no other record's offset.
+- However often you replace the record at a store's end, it keeps its offset, the store ends with the last replacement, and no other record changes. Any other replacement keeps its offset and the store's size if it's no larger, and otherwise starts at the next aligned offset after the store's bytes.
 - `as_list` succeeds if the only change since `new`, `compact` or `load` has been `add`. Whenever it succeeds, it returns the bytes that finishing each record in order would give. `compacted_size` is always the size of those bytes.
 - `save` writes the form that's described above, and two stores save the same bytes exactly when they have the same records, numbers, order and next number.
 - `load` accepts exactly the bytes that are some store's saved form, and gives back that store's records, numbers, order and next number. All of these rules hold for a loaded store too. `load` refuses a saved store that's cut short anywhere, or has anything after its end.
@@ -233,7 +238,7 @@ These hold for every shape, alignment and count. Arrays always stay in the order
 ## What's only tested
 - That `Finished.each` stops when your closure fails.
 - Which reason a `Malformed` gives when more than one is true, which reason an `Unloadable` gives, and which number a `NoRecord` or a `NumberOutOfRange` names.
-- How long a store's calls take. test/million.stet edits, saves and loads a million records, which takes about 0.2 s. test/tries.stet takes 200,000 tries back from a million, in about 0.1 s, and test/undoing.stet takes back across a million numbers that are already gone. The 16 bytes for each number were measured by hand.
+- How long a store's calls take. test/million.stet edits, saves and loads a million records, which takes about 0.2 s. test/tries.stet takes 200,000 tries back from a million, in about 0.1 s, and test/undoing.stet takes back across a million numbers that are already gone. test/replacing.stet replaces one large record 90,000 times. The 16 bytes for each number were measured by hand.
 - That `load` takes time and memory in proportion to its bytes. It checks their length before it allocates, and then takes at most 16 bytes for each of them.
 - How the spare room is shared out, so that arrays that grow at steady rates seldom move. The tests have up to 16 arrays.
 

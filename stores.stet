@@ -1,8 +1,9 @@
 // Finished records of one kind, which are found by number and kept in an order of their own.
 //
 // An edit never moves another record. It writes over the old record or after all the others, and
-// the gaps that it leaves stay until the store is compacted. But records that are taken back while
-// they're still after all the others are cut off at once.
+// the gaps that it leaves stay until the store is compacted. But a record at the store's end is
+// replaced where it is, and records that are taken back while they're still after all the others
+// are cut off at once.
 
 part saving, proofs/stores, proofs/tries
 
@@ -235,7 +236,8 @@ fn Store.insert(edit self, record: Record<L>, before: u32?) -> u32 fails OutOfNu
 }
 
 // Puts a squeezed copy of a record in place of another, with the same number and place in the
-// order. It has the same offset too, unless it's larger.
+// order. If the old one is at the store's end, the copy has its offset, and the store then ends
+// with the copy. Otherwise it has that offset unless it's larger.
 pub fn Store.replace(edit self, number: Int, record: Record<L>) fails NoRecord {
   spec at = (old self).place_of(number)
   claim succeeds == (old self).has(number)
@@ -261,8 +263,13 @@ pub fn Store.replace(edit self, number: Int, record: Record<L>) fails NoRecord {
   claim never panics
 
   (old_size, new_size) = (@read(number).bytes.size, record.finished_size())
-  if new_size <= old_size {
-    record.finish_over(edit @bytes[@starts[number]..])
+  start = @starts[number]
+  if @bytes.size <= padded(start + old_size, L.shape) {
+    proof record_at_end_lies_last(self, number)
+    @bytes.truncate(start)
+    record.finish(edit @bytes)
+  } else if new_size <= old_size {
+    record.finish_over(edit @bytes[start..])
   } else {
     @starts[number] = record.finish(edit @bytes)
     @stacked_from = @starts.size
@@ -272,6 +279,7 @@ pub fn Store.replace(edit self, number: Int, record: Record<L>) fails NoRecord {
   @is_compact = false
   @records = proof_only(@records.with_item_at(at, record.squeezed()))
   proof finished.squeezed_is_finished(record.raw_block(), L.shape)
+  proof stored_records_fit(@bytes, L.shape, @starts, @order.numbers, @records, @bytes.size)
 }
 
 // Deletes a record. Its number is never given again.

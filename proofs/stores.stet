@@ -63,6 +63,23 @@ proof fn newest_lies_last<L: Layout>(store: Store<L>, number: Int) {
   prove every other in store.order.numbers { store.has(other) and other <= number }
 }
 
+// No record is small enough to lie in the padding after another.
+proof fn record_at_end_lies_last<L: Layout>(store: Store<L>, number: Int) {
+  require store.is_at_end(number)
+  claim every at, other in store.order.numbers {
+    other == number or store.starts[other] + store.records[at].size <= store.starts[number]
+  }
+
+  end = rounded_up(store.start_of(number) + store.record_of(number).size, L.shape.align)
+  prove every at, other in store.order.numbers {
+    other == number or store.starts[other] + store.records[at].size <= store.starts[number]
+  } by {
+    if store.starts[other] >= store.start_of(number) + store.record_of(number).size {
+      shapes.multiples_are_apart(end, store.starts[other], L.shape.align)
+    }
+  }
+}
+
 // Records that are aligned and apart have room for their padding, in whatever order they lie.
 proof fn stored_records_fit(
   bytes: [u8],
