@@ -197,7 +197,7 @@ These hold for every shape, alignment and count. Arrays always stay in the order
 - `finished.squeeze` and `Record.finish` write the same bytes: the fields, and then the counts and each array, each after as few zeros as will align it. So equal records have equal bytes, whatever else is in their blocks. They change no byte around those, except that `finish` first pads the list with zeros. `squeeze` fails exactly when its target is too small, and then changes nothing.
 - What they write is accepted, and reads back with the same fields, counts and items, whatever is stored around it. For `squeeze`, you have to choose an aligned start.
 - `Finished.at` and `finished.record_at` accept a record exactly when its start is aligned and its counts fit both the bytes and the limit. The reason that they give for refusing one is true.
-- Each array of an accepted record is aligned, and lies inside the record, after the header and the arrays before it. That's proved of the offsets from the module `finished`. The method `Finished.offset` passes those on, but no proof or test checks that it gives the same number.
+- Each array of an accepted record is aligned, and lies inside the record, after the header and the arrays before it. `Finished.offset` and `finished.offset` give exactly where it starts in the record, or 0 if it's empty.
 - `Finished.each` visits the record at 0, and then the one at the next aligned offset after each, once and in order. It fails where `Finished.at` would, and succeeds once that offset is at or past the end of the bytes. So it doesn't notice a list that's cut between two records.
 
 **Reopening**

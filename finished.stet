@@ -115,6 +115,7 @@ pub inline fn count(record: [u8], shape: Shape, array: Size) -> Size {
 // Returns where an array starts in its record, or 0 if it's empty.
 pub inline fn offset(record: [u8], shape: Shape, array: Size) -> Size {
   require array < shape.items.size, shape.finished_header_size() <= record.size
+  claim result == stated_offset(record, shape, array)
   claim result % shape.items[array].align == 0
   claim if result > 0 {
     result + headers.stated_count(record, shape, array) * shape.items[array].size
@@ -281,6 +282,12 @@ internal spec fn stated_size(record: [u8], shape: Shape) -> Int {
 // Where its counts say that its first few arrays end.
 internal spec fn stated_end(record: [u8], shape: Shape, arrays: Int) -> Int {
   headers.tight_end(record, shape, shape.counts_end(), 0, arrays)
+}
+
+// Where one of its arrays starts, or 0 if that's empty.
+internal spec fn stated_offset(record: [u8], shape: Shape, array: Int) -> Int {
+  size = headers.array_size(record, shape, array)
+  if size == 0 { 0 } else { stated_end(record, shape, array + 1) - size }
 }
 
 // The bytes of one of its arrays.

@@ -72,6 +72,7 @@ test "a squeezed record has only its header, its items and the padding that they
   for array, kind in kinds {
     expect items(record, shape, array) == model.arrays[array]
     expect count(record, shape, array) == model.count(array)
+    expect offset(record, shape, array) == model.finished_offset(array)
     expect offset(record, shape, array) % kind.item.align == 0
   }
 }

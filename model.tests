@@ -113,3 +113,11 @@ pub fn Model.finished_bytes(self) -> List<u8> {
 
   bytes
 }
+
+// Returns where an array starts in those bytes, or 0 if it's empty.
+pub fn Model.finished_offset(self, array: Size) -> Int {
+  if @arrays[array].is_empty() { return 0 }
+  var without_later = copy self
+  for later in array + 1..@arrays.size { without_later.arrays[later].clear() }
+  without_later.finished_bytes().size - @arrays[array].size
+}

@@ -196,7 +196,8 @@ fn reads_as(record: [u8], block: [u8], shape: Shape, array: Size) -> Bool {
     and items == blocks.items(block, shape, array)
 }
 
-// The same goes for a Record's `finish`, and each array is aligned in the list of records.
+// The same goes for a Record's `finish`. Each array's items are at the offset that's reported for
+// it, which is aligned in the list of records.
 pub fn finish_then_read<L: Layout>(
   record: Record<L>,
   edit bytes: List<u8>,
@@ -216,6 +217,8 @@ pub fn finish_then_read<L: Layout>(
   found.fields() == record.fields()
     and found.count(array) == record.count(array)
     and found.items(array) == record.items(array)
+    and found.bytes[offset..][..record.items(array).size] == record.items(array)
+    and (offset == 0) == (record.count(array) == 0)
     and (found.start + offset) % L.shape.items[array.index()].align == 0
 }
 

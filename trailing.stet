@@ -348,6 +348,8 @@ pub inline fn Finished.count(self, array: L) -> Size {
 
 // Returns where an array starts in the record, or 0 if it's empty.
 pub inline fn Finished.offset(self, array: L) -> Size {
+  claim result == finished.stated_offset(@bytes, L.shape, array.index())
+
   finished.offset(@bytes, L.shape, array.index())
 }
 

@@ -1,4 +1,4 @@
-import ./instructions { Instruction, a, b, listed }
+import ./instructions { Instruction, a, b, c, listed }
 import ./model { Model }
 
 table Part | item: Item {
@@ -165,8 +165,20 @@ test "finished records read back as they were written" (
     for part in Part.all {
       expect found.items(part) == model.arrays[Int(part)]
       expect found.count(part) == model.count(Int(part))
+      expect found.offset(part) == model.finished_offset(Int(part))
       expect (found.start + found.offset(part)) % part.item.align == 0
     }
+  }
+}
+
+test "a finished record reports each array's offset from its own start, or 0 if it's empty" {
+  var store = Store<Instruction>.new()
+  for record in [a(), b(), c()] { store.add(record) }
+  (number, record, offsets) =
+    each((0, a(), [16, 0, 0]), (1, b(), [16, 24, 32]), (2, c(), [0, 0, 0]))
+  alone = listed([record])
+  for found in [Finished<Instruction>.at(alone, 0), store.read(number)] {
+    expect Instruction.all.map(array => found.offset(array)) == offsets
   }
 }
 
