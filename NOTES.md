@@ -35,6 +35,7 @@ None.
 - An item's size is at least 1, and is a multiple of its alignment, which is a power of two. A shape has at least one array.
 - "Fewest bytes" is judged one change at a time, and counts whole arrays that change place. `insert` and `remove` then shift the array's later items, as a list does.
 - So over a whole run, the moving can grow faster than the record. Filling arrays one after another to 1.6 million bytes moves each byte up to about 30 times with 4 arrays, 80 with 8 and 500 with 16.
+- A shape with thousands of arrays may be slow.
 - Shrinking moves no array, and a Record never gives its block back. When it needs a larger one, it doubles, or takes the size that's needed if that's more.
 - In a new block, and in any block after reopening, each array gets spare room in proportion to its size.
 
@@ -51,7 +52,7 @@ None.
 - Away from the store's end, a replacement stays at its offset if it's no larger than the record that's there now. A larger one goes after all the others, as every added record does, whatever its place in the order. Gaps aren't reused, and only compacting, taking back and replacing the record at the end make a store smaller.
 - Taking back removes each record from a number on, and counts those that were still there. It undoes no replacement or deletion. A number below 0 or above the next one is refused, and a call that removes nothing changes nothing.
 - Taking back leaves the next number as it is, since no number is given twice. So each record that was tried still costs its bookkeeping, and a byte in the saved form.
-- If a store has had only additions and takings back since a number was given, taking back from it ends the store where the oldest removed record started, so the padding before that record stays. Otherwise the removed records may stay as gaps. The store keeps the memory, for later records.
+- If a store has had only additions and takings back since a number was given, taking back from it ends the store where the oldest removed record started, so the padding before that record stays. Otherwise the removed records may stay as gaps, even if the try only replaced its own. The store keeps the memory, for later records.
 - A store's bytes can be read as a plain list only if it has had nothing but additions at its end since it was made, loaded or compacted. Otherwise that's refused, even if the edits happened to leave no gap.
 - Adding before a number that names no record fails for that reason, even if the store is also out of numbers.
 - A saved store doesn't say which kind of record it holds. Loaded as another kind, it's refused unless its bytes also make a valid store of that kind, whose items may then be wrong.

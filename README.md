@@ -4,7 +4,7 @@ Keeps a header and several differently aligned, growable arrays in one block. Wh
     open:      fields | counts | starts | operands .... labels .. note .......
     finished:  fields | counts | operands | labels | note
 
-Add it to a program with `stet add DIR local/trailing`, where DIR is this folder.
+Add it to a program with `stet add DIR local/trailing`, where DIR is this folder. If the program says `must not panic`, see "Panics and memory" below first.
 
 ```stet
 import local/trailing { Finished, Item, Layout, Record, Shape }
@@ -229,6 +229,8 @@ These hold for every shape, alignment and count. Arrays always stay in the order
 - Nor do `finished.reopen` and `Record.reopen`, or a Store's `new`, `read`, `before`, `after`, `compacted_size`, changes and `save`. Whatever the bytes are, `load` comes to an end without a panic.
 - `blocks.resize`, `blocks.resize_into`, `finished.squeeze` and `finished.reopen` never allocate.
 
+**Even so, a program that says `must not panic` can't be released** if it makes calls such as `push`, `reopen`, `add` or `read`. That line covers every check inside the package, and isn't satisfied by the claims above. Write `must only panic explicitly` instead, which covers your own code. To have a release prove that one of your functions can't panic inside the package either, begin it with `claim never panics`.
+
 **Where the proofs stop**
 - They take it that your Layout's `index` returns. Nothing checks that it gives each array a different position.
 - They don't cover running out of memory, or what you do to the header of a block or a stored record of your own.
@@ -242,7 +244,7 @@ These hold for every shape, alignment and count. Arrays always stay in the order
 - That `load` takes time and memory in proportion to its bytes. It checks their length before it allocates, and then takes at most 16 bytes for each of them.
 - How the spare room is shared out, so that arrays that grow at steady rates seldom move. The tests have up to 16 arrays.
 
-The tests also compare records with a plain list for each array, over generated shapes and steps, and each slide with a search of every arrangement. Other tests use alignments of up to 4096. test/largest.stet fills a record to 2^32 - 1 bytes, and sees that each way of growing it is refused. Stores are compared with a plain list of open records, test/large_store.stet fills one past 4 GiB, and test/too_large_to_reopen.stet tries the largest finished record.
+The tests also compare records with a plain list for each array, over generated shapes and steps, and each slide with a search of every arrangement. Other tests use alignments of up to 4096. test/largest.stet fills a record to 2^32 - 1 bytes, and sees that each way of growing it is refused. Stores are compared with a plain list of open records, test/large_store.stet fills one past 4 GiB, and test/too_large_to_reopen.stet tries the largest finished record. test/release.sh releases a program with the line that's advised above.
 
 ## What's checked at run time
 A caller's mistakes panic, such as an item of the wrong size, a block or a `room` that's over the limit, or a position or an `index` that's out of range. `blocks.resize`, `blocks.resize_into` and `finished.squeeze` check in the same way that the header they're given is intact, and `finished.reopen` that it's given one whole record. That takes a step for each array, however many items it has, so the compiler's `slow-guard` warning on those calls is safe to allow.
