@@ -207,7 +207,6 @@ internal fn Order.load(flags: [u8], listed: [u8]) -> Order? {
       and are_linked(links, numbers)
       and are_others_gone(links, numbers)
     invariant head == link_to(numbers, 0) and tail == link_to(numbers, at - 1)
-    invariant every earlier in 0..at { word_at(listed, 4 * earlier) == numbers[earlier] }
 
     number = listed.load_le32(4 * at)
     prove number == word_at(listed, 4 * at)
@@ -227,8 +226,9 @@ internal fn Order.load(flags: [u8], listed: [u8]) -> Order? {
     invariant links.size == flags.size
       and are_linked(links, numbers)
       and are_others_gone(links, numbers)
-    invariant every earlier in 0..number { flags[earlier] == u8(not is_gone(links, earlier)) }
-    invariant are_runs_marked(links, number) and 0 <= run_start <= number
+
+    // A run is marked as far as it has been read, and marked again each time that it grows.
+    invariant are_runs_marked(links, number)
     invariant run_start == number or is_run(links, number, run_start, number - 1)
     invariant not is_in_run(links, number, run_start - 1)
 

@@ -66,16 +66,13 @@ proof fn newest_lies_last<L: Layout>(store: Store<L>, number: Int) {
 // No record is small enough to lie in the padding after another.
 proof fn record_at_end_lies_last<L: Layout>(store: Store<L>, number: Int) {
   require store.is_at_end(number)
+
+  spec end = store.start_of(number) + store.record_of(number).size
   claim every at, other in store.order.numbers {
     other == number or store.starts[other] + store.records[at].size <= store.starts[number]
-  }
-
-  end = rounded_up(store.start_of(number) + store.record_of(number).size, L.shape.align)
-  prove every at, other in store.order.numbers {
-    other == number or store.starts[other] + store.records[at].size <= store.starts[number]
   } by {
-    if store.starts[other] >= store.start_of(number) + store.record_of(number).size {
-      shapes.multiples_are_apart(end, store.starts[other], L.shape.align)
+    if store.starts[other] >= end {
+      shapes.multiples_are_apart(rounded_up(end, L.shape.align), store.starts[other], L.shape.align)
     }
   }
 }
@@ -142,9 +139,6 @@ proof fn gone_numbers_are_skipped<L: Layout>(
   lower_limit_decides(before.numbers(), lower, from)
   prove every number in after.numbers() { after.has(number) and number < lower }
   filter_all(after.numbers(), number => number < lower)
-  prove every oldest: Int {
-    if before.is_oldest_from(oldest, lower) { before.is_oldest_from(oldest, from) }
-  }
 }
 
 proof fn lower_limit_decides(numbers: [u32], limit: Int, higher: Int) {
