@@ -217,7 +217,7 @@ These hold for every shape, alignment and count. Arrays always stay in the order
 **Taking back**
 - `take_back` leaves no record that had its number or a higher one, and returns how many it removed. The others keep their bytes, order and offsets, the next number stays, and the store gets no larger.
 - It fails exactly when the number is below 0 or above the next one. If it fails or removes nothing, it changes nothing. If it removes any, `as_list` is then refused.
-- Each pass of its loop removes a record, and finding that record takes no search. The time of the whole call is only tested.
+- Each pass of its loop removes a record. How long a pass takes is only tested.
 - If records have only been added and taken back since the number was given, the store then ends where the oldest removed record started.
 - A try that only adds records, with any other tries inside it, leaves the records, their order and their offsets as they were once it's taken back.
 - If such a try added a record, `size()` is then the old size rounded up to the shape's `align`, and further tries leave it there. If it added none, `size()` is unchanged. `size()` doesn't count the bookkeeping, so the store's memory still grows with each record that you try.

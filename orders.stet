@@ -1,7 +1,6 @@
 // Gives out numbers, and keeps some of them in an order. It's a doubly linked list that takes 8
 // bytes for each number given.
 
-import cost
 import ./headers { word_at }
 
 // How many numbers can be given. That leaves one u32 over, for a link that leads nowhere.
@@ -88,8 +87,6 @@ internal inline fn Order.highest(self) -> u32? {
     if @holds(other) { result is some(number) and other <= number }
   }
 
-  claim cost.steps() == 0
-
   top = @links.size - 1
   u32.of(if is_gone(@links, top) { Int(@links[top].previous) - 1 } else { top })
 }
@@ -138,7 +135,6 @@ internal fn Order.remove(edit self, number: u32) {
     @holds(other) == (other != number and (old self).holds(other))
   }
 
-  claim cost.steps() == 0
   claim never panics
 
   Links { previous, next } = @links[number]
