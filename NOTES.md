@@ -8,21 +8,15 @@ None.
 2. Growing or shrinking an array never changes the items that it keeps, any other array, or my own fields in the header.
 3. I'm asked for a larger block only when the arrays can't fit in the one I have.
 4. When an array grows, no other arrangement would have moved fewer bytes.
-5. A count that would overflow the size calculation is refused, and a refused change leaves every byte as it was.
-6. A finished record has no spare room, and reads back as I wrote it, whatever is stored around it. Equal records have equal bytes.
+5. A count that would overflow the size calculation is refused. Any refused call leaves the block, the open record and the store as they were, byte for byte.
+6. A finished record has no spare room, and reads back as I wrote it, whatever is stored around it, and also after it's reopened and finished again. Equal records have equal bytes.
 7. Damaged bytes never make a reader of finished records crash or read outside them.
-8. Reopening a finished record and finishing it again gives the same fields and items.
-9. Until I delete it or take it back, a number names the record that I last put there, aligned and in its place in the order, through any other change, compacting, saving and loading. No number is given twice.
-10. A refused call leaves the store and the open record as they were.
-11. Only compacting changes other records' offsets, and it leaves exactly the bytes that finishing each record in order onto an empty list would give.
-12. Stores with the same records, numbers, order and next number save the same bytes.
-13. Whatever the bytes are, loading never crashes, takes time and memory in proportion to their length, and gives only a store that keeps these rules. It refuses bytes that are cut short, have anything after their end, or contradict themselves.
-14. Taking back leaves no record that had that number or a higher one.
-15. A try that only adds records, once it's taken back, leaves the records, their order and their offsets as they were before it.
-16. However often I repeat such a try, the records take no more bytes than after the first.
-17. The try that README.md shows leaves none of its records behind unless it pays, and reports any failure.
-18. On average, taking back costs time only for the records that it removes, however many numbers were deleted or taken back earlier, even before saving and loading.
-19. However often I replace the record at a store's end, it leaves no gap, and no other record changes.
+8. Until I delete it or take it back, a number names the record that I last put there, aligned and in its place in the order, through any other change, compacting, saving and loading. No number is given twice.
+9. Only compacting changes other records' offsets, and it leaves exactly the bytes that finishing each record in order onto an empty list would give.
+10. However often I replace the record at a store's end, it leaves no gap, and no other record changes.
+11. Stores with the same records, numbers, order and next number save the same bytes.
+12. Whatever the bytes are, loading never crashes, takes time and memory in proportion to their length, and gives only a store that keeps these rules. It refuses bytes that are cut short, have anything after their end, or contradict themselves.
+13. Taking back leaves no record that had that number or a higher one, and on average costs time only for the records that it removes, however many numbers went earlier, even before saving and loading. After a try that only adds records, it leaves the records, their order and their offsets as they were, and repeating the try takes no more bytes than the first did. The try that README.md shows is taken back unless it pays, and reports any failure.
 
 ## Other rules
 **Records**
