@@ -1,4 +1,4 @@
-import ./instructions { Instruction, a, b, c, instruction, listed }
+import ./test/instructions { Instruction, a, b, c, instruction, listed }
 import ./proved { try_inlining }
 
 fn store_of(records: [Record<Instruction>]) -> Store<Instruction> {

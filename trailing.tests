@@ -1,4 +1,4 @@
-import ./instructions { Instruction, a, b, c, listed }
+import ./test/instructions { Instruction, a, b, c, listed }
 import ./model { Model }
 
 table Part | item: Item {

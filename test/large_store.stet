@@ -1,22 +1,8 @@
 // Fills a store past 2^32 bytes, where an offset or a total that was cut to 32 bits would show. It
 // needs a little over 8 GiB of memory.
-import trailing { Item, Layout, Record, Shape, Store }
-
-table Instruction | item: Item {
-  operands        | Item { size: 4, align: 4 }
-  labels          | Item { size: 8, align: 8 }
-  note            | Item { size: 1, align: 1 }
-}
-
-Instruction is Layout {
-  shape = Shape.new(Instruction.all.map(array => array.item), fields_size: 1)
-
-  fn index(self) -> Size { Int(self) }
-}
-
-fn check(holds: Bool, what: Str) {
-  if not holds { panic("expected that {what}") }
-}
+import trailing { Record, Store }
+import ./checks { check }
+import ./instructions { Instruction }
 
 const record_size = 1 << 20
 const record_count = 4100

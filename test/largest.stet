@@ -1,6 +1,7 @@
 // Fills a record to the largest size, where a start or a size that was cut to 32 bits would show.
 // It needs a little over 4 GiB of memory.
 import trailing { Item, Layout, Record, Shape, max_size }
+import ./checks { check }
 
 table Part | item: Item {
   words    | Item { size: 4, align: 4 }
@@ -17,10 +18,6 @@ Part is Layout {
 // This leaves 15 bytes for the other arrays, after a header of 24.
 const bulk_count = (max_size - 24 - 15) / 8
 const stride = 509
-
-fn check(holds: Bool, what: Str) {
-  if not holds { panic("expected that {what}") }
-}
 
 type Growth = push | extend | insert | resize
 

@@ -1,26 +1,12 @@
 // Runs a pass over a million instructions, which would take hours if an edit's cost grew with the
 // store.
-import trailing { Item, Layout, Record, Shape, Store }
-
-table Instruction | item: Item {
-  operands        | Item { size: 4, align: 4 }
-  labels          | Item { size: 8, align: 8 }
-  note            | Item { size: 1, align: 1 }
-}
-
-Instruction is Layout {
-  shape = Shape.new(Instruction.all.map(array => array.item), fields_size: 1)
-
-  fn index(self) -> Size { Int(self) }
-}
-
-fn check(holds: Bool, what: Str) {
-  if not holds { panic("expected that {what}") }
-}
+import trailing { Record, Store }
+import ./checks { check, check_time }
+import ./instructions { Instruction, a, c }
 
 fn run_pass(edit store: Store<Instruction>) {
-  var record = Record<Instruction>.new(), halt = Record<Instruction>.new(), next = store.first()
-  halt.fields()[0] = 3
+  halt = c()
+  var record = Record<Instruction>.new(), next = store.first()
   while next is some(number) {
     next = store.after(number)
     if number % 4 == 0 {
@@ -57,10 +43,8 @@ fn check_result(store: Store<Instruction>) {
 }
 
 fn main() {
-  began = Clock.monotonic()
-  var store = Store<Instruction>.new(), record = Record<Instruction>.new()
-  record.fields()[0] = 1
-  for operand in [u32(1), 2, 3] { record.push(:operands, operand.le_bytes()) }
+  (began, record) = (Clock.monotonic(), a())
+  var store = Store<Instruction>.new()
   for _ in 0..1_000_000 { store.add(record) }
 
   run_pass(edit store)
@@ -69,7 +53,5 @@ fn main() {
   check_result(loaded)
   store.compact()
   check(store.size() == 25_600_000 and store.as_list() == loaded.as_list(), "the lists are equal")
-
-  took = Clock.monotonic() - began
-  check(took < 5s, "it takes a few seconds at most, and not {took}")
+  check_time(began)
 }

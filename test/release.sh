@@ -12,22 +12,12 @@ cd "$folder"
 stet new . tool empty
 stet add "$package" local/trailing
 
+sed 's|^import trailing|import local/trailing|' "$package/test/instructions.stet" > src/instructions.stet
 cat > src/main.stet <<END
 $advised
 
-import local/trailing { Item, Layout, Record, Shape, Store }
-
-table Instruction | item: Item {
-  operands        | Item { size: 4, align: 4 }
-  labels          | Item { size: 8, align: 8 }
-  note            | Item { size: 1, align: 1 }
-}
-
-Instruction is Layout {
-  shape = Shape.new(Instruction.all.map(array => array.item), fields_size: 1)
-
-  fn index(self) -> Size { Int(self) }
-}
+import local/trailing { Record, Store }
+import ./instructions { Instruction }
 
 fn main() {
   var record = Record<Instruction>.new(), store = Store<Instruction>.new()

@@ -1,26 +1,11 @@
 // Edits a store's only record again and again, which would take gigabytes if each edit left a gap.
-import trailing { Item, Layout, Record, Shape, Store }
-
-table Instruction | item: Item {
-  operands        | Item { size: 4, align: 4 }
-  labels          | Item { size: 8, align: 8 }
-  note            | Item { size: 1, align: 1 }
-}
-
-Instruction is Layout {
-  shape = Shape.new(Instruction.all.map(array => array.item), fields_size: 1)
-
-  fn index(self) -> Size { Int(self) }
-}
-
-fn check(holds: Bool, what: Str) {
-  if not holds { panic("expected that {what}") }
-}
+import trailing { Record, Store }
+import ./checks { check, check_time }
+import ./instructions { Instruction, c }
 
 fn main() {
   began = Clock.monotonic()
-  var store = Store<Instruction>.new(), record = Record<Instruction>.new()
-  record.fields()[0] = 3
+  var store = Store<Instruction>.new(), record = c()
   store.add(record)
   for operand in 0..50_000 {
     record.reopen(store.read(0))
@@ -43,6 +28,5 @@ fn main() {
     }
   }
 
-  took = Clock.monotonic() - began
-  check(took < 5s, "it takes a few seconds at most, and not {took}")
+  check_time(began)
 }

@@ -1,5 +1,5 @@
-// Three sample instructions, for the tests of reopening and of stores.
-import ./trailing { Item, Layout, Record, Shape }
+// Three sample instructions, for the tests and for the scripts in this folder.
+import trailing { Item, Layout, Record, Shape }
 
 pub table Instruction | item: Item {
   operands            | Item { size: 4, align: 4 }
