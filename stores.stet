@@ -2,47 +2,19 @@
 //
 // An edit never moves another record. It writes over the old record or after all the others, and
 // the gaps that it leaves stay until the store is compacted. But a record at the store's end is
-// replaced where it is, and records that are taken back while they're still after all the others
-// are cut off at once.
+// replaced where it is.
+//
+// This file has the store itself, its lookups, and the edits of one record. Its parts have the
+// calls that work on many.
 
-part saving, proofs/stores, proofs/tries
+part stores/compacting, stores/saving, stores/taking_back, stores/failures, stores/terms
+part proofs/stores, proofs/tries
 
 import ./finished
 import ./headers { word_at }
 import ./orders { Order, max_numbers }
 import ./shapes { Shape, align_up, is_multiple, rounded_up }
 import ./trailing { Finished, Layout, Record }
-
-// No record has this number, because it was deleted or taken back, or the number was never given.
-pub data NoRecord { number: Int }
-
-NoRecord is Shown {
-  fn text(self) -> Text { "no record has the number {@number}" }
-}
-
-// A store was asked to take back from a number that's below 0, or above its next one.
-pub data NumberOutOfRange { number: Int }
-
-NumberOutOfRange is Shown {
-  fn text(self) -> Text {
-    "can't take back from {@number}, which isn't from 0 to the next number"
-  }
-}
-
-pub data OutOfNumbers {}
-
-OutOfNumbers is Shown {
-  fn text(self) -> Text { "a store can't give out more than {max_numbers} numbers" }
-}
-
-// The store has been edited, so its bytes may have old records in them, or be out of order.
-pub data NotCompacted {}
-
-NotCompacted is Shown {
-  fn text(self) -> Text {
-    "a store that has been edited must be compacted to be read as a list"
-  }
-}
 
 // A record's size isn't kept, since its header gives it. So each number takes 8 bytes in `starts`
 // and 8 in `order`.
@@ -145,28 +117,6 @@ pub inline fn Store.read(self, number: Int) -> Finished<L> fails NoRecord {
 
 // Returns how many bytes the records take, with the gaps that edits have left.
 pub inline fn Store.size(self) -> Size { @bytes.size }
-
-// Returns how many bytes they'd take once compacted. That can be a little more than `size`, since
-// only the last record needs no padding after it.
-pub fn Store.compacted_size(self) -> Size {
-  claim result == @list().size
-  claim never panics
-
-  last = @order.last() else return 0
-  proof end_to_end_size(@records, L.shape)
-  size = @record(last).bytes.size
-  @padded_total - padded(size, L.shape) + size
-}
-
-// Returns the records as a plain list, for `Finished.each`. After any change but `add`, that needs
-// a call of `compact`.
-pub inline fn Store.as_list(self) -> [u8] fails NotCompacted {
-  claim succeeds == @is_compact
-  claim if succeeds { result == @list() }
-
-  if not @is_compact { fail NotCompacted {} }
-  @bytes
-}
 
 // Adds a squeezed copy of a record, last in the order, and returns its number. Like every method
 // that can fail, it changes nothing if it does.
@@ -304,114 +254,6 @@ pub fn Store.delete(edit self, number: Int) fails NoRecord {
   @records = proof_only(@records.without(at))
 }
 
-// Deletes each record that has this number or a higher one, and returns how many there were. Their
-// numbers are never given again. If records have only been added and taken back since the number
-// was given, the store then ends where the oldest of them started.
-pub fn Store.take_back(edit self, from: Int) -> ignorable Size fails NumberOutOfRange {
-  claim succeeds == (0 <= from <= (old self).next_number())
-  claim if fails or result == 0 { identical(self, old self) } else { not @is_compact }
-  claim if succeeds {
-    @was_taken_back_from(old self, from)
-      and result == (old self).numbers().count(number => number >= from)
-  }
-
-  claim never panics
-  claim terminates
-
-  if not 0 <= from <= @next_number() { fail NumberOutOfRange { number: from } }
-
-  old_count = @count()
-  spec var lowest = Int(@next_number())
-  while @order.highest() is some(number) and number >= from {
-    invariant from <= lowest and @was_taken_back_from(old self, lowest)
-    invariant if @count() == old_count { identical(self, old self) } else { not @is_compact }
-
-    // Each pass removes a record, so none is spent on a number that's already gone.
-    decreases @count()
-
-    proof gone_numbers_are_skipped(old self, self, lowest, number + 1)
-    proof one_number_fewer((old self).numbers(), number, @place_of(number))
-    @take_back_newest(number)
-    spec lowest = number
-  }
-
-  proof gone_numbers_are_skipped(old self, self, lowest, from)
-  proof split_by_number((old self).numbers(), from)
-  old_count - @count()
-}
-
-// Deletes the record that has the highest number. If it's stacked, nothing lies after it, so its
-// bytes are cut off.
-fn Store.take_back_newest(edit self, number: Int) {
-  proved require @has(number),
-    every later: Int {
-      if later > number { not @has(later) }
-    }
-
-  spec at = (old self).place_of(number)
-  claim @numbers() == (old self).numbers().without(at) and @records == (old @records).without(at)
-  claim every other: Int { @has(other) == (other != number and (old self).has(other)) }
-  claim every other: Int {
-    if @has(other) { @record_of(other) == (old self).record_of(other) }
-  }
-
-  claim @starts == old @starts and @stacked_from == old @stacked_from and not @is_compact
-  claim @size() <= (old self).size()
-  claim if number >= @stacked_from { @size() == (old self).start_of(number) }
-  claim never panics
-
-  proof if number >= @stacked_from { newest_lies_last(self, number) }
-
-  @delete(number) catch _ { panic("the number names a record") }
-  if number < @stacked_from { return }
-
-  prove every place, other in @order.numbers {
-    @starts[other] + @records[place].size <= @starts[number]
-  }
-
-  proof stored_records_fit(@bytes, L.shape, @starts, @order.numbers, @records, @starts[number])
-  @bytes.truncate(@starts[number])
-}
-
-// Closes the gaps, and puts the records' bytes in their order. It copies them to a new list, and
-// frees the old one.
-pub fn Store.compact(edit self) {
-  claim @is_compact and @bytes == (old self).list() and @agrees_with(old self)
-  claim never panics
-  claim terminates
-
-  if @is_compact { return }
-
-  var list = List<u8>(), next = @order.first()
-  list.reserve_exact(@compacted_size())
-  spec var done = 0
-  while next is some(number) {
-    invariant 0 <= done <= @records.size and next == @order.numbers.get(done)
-    invariant list == end_to_end(@records[..done], L.shape) and @starts.size == old @starts.size
-    invariant are_stored(list, L.shape, @starts, @order.numbers[..done], @records[..done])
-    invariant every at in done..@records.size {
-      @starts[@order.numbers[at]] == (old @starts)[@order.numbers[at]]
-    }
-
-    decreases @records.size - done
-
-    proof finished.whole_record_is_found(@bytes, L.shape, @starts[number], @records[done])
-    record = stored_at(@bytes, L.shape, @starts[number])
-    prove record == @records[done]
-    list.grow_to(padded(list.size, L.shape), 0)
-    @starts[number] = list.size
-    list.extend(record)
-    next = @order.after(number)
-    proof one_more_record(@records, L.shape, done)
-    spec done += 1
-  }
-
-  proof end_to_end_size(@records, L.shape)
-  @bytes = list
-  @is_compact = true
-  @stacked_from = @starts.size
-}
-
 inline fn Store.check(self, number: Int) fails NoRecord {
   if not @order.has(number) { fail NoRecord { number } }
 }
@@ -432,131 +274,3 @@ inline fn stored_at(bytes: [u8], shape: Shape, start: Size) -> [u8] {
 }
 
 inline fn padded(size: Size, shape: Shape) -> Size { align_up(size, shape.align) }
-
-// The claims are written in these terms.
-
-internal spec fn Store.numbers(self) -> [u32] { @order.numbers }
-
-internal spec fn Store.has(self, number: Int) -> Bool { @order.holds(number) }
-
-internal spec fn Store.place_of(self, number: Int) -> Int { @order.place_of(number) }
-
-internal spec fn Store.record_of(self, number: Int) -> [u8] {
-  if @has(number) { @records[@place_of(number)] } else { [] }
-}
-
-internal spec fn Store.start_of(self, number: Int) -> Int { @starts.get(number) else 0 }
-
-// Whether nothing follows a record but, at most, the padding that a next one would need.
-internal spec fn Store.is_at_end(self, number: Int) -> Bool {
-  @has(number) and @size() <= rounded_up(@start_of(number) + @record_of(number).size, L.shape.align)
-}
-
-// Whether nothing at all follows it.
-spec fn Store.ends_with(self, number: Int) -> Bool {
-  @size() == @start_of(number) + @record_of(number).size
-}
-
-internal spec fn Store.list(self) -> [u8] { end_to_end(@records, L.shape) }
-
-// Whether two stores have the same records, numbers, order and next number.
-internal spec fn Store.agrees_with(self, other: Store<L>) -> Bool {
-  @records == other.records
-    and @numbers() == other.numbers()
-    and @next_number() == other.next_number()
-}
-
-// Whether this is the store `before`, with a record added at a place under the next number.
-spec fn Store.was_added_to(
-  self,
-  before: Store<L>,
-  at: Int,
-  number: u32,
-  record: Record<L>,
-) -> Bool {
-  0 <= at <= before.records.size
-    and number == before.next_number()
-    and @next_number() == number + 1
-    and @numbers() == before.numbers()[..at] + [number] + before.numbers()[at..]
-    and @records == before.records[..at] + [record.squeezed()] + before.records[at..]
-    and @moved_only(before, number)
-    and @start_of(number) == rounded_up(before.size(), L.shape.align)
-    and @stacked_from == before.stacked_from
-}
-
-// Whether this is the store `before`, without its records from a number on.
-internal spec fn Store.was_taken_back_from(self, before: Store<L>, from: Int) -> Bool {
-  @numbers() == before.numbers().filter(number => number < from)
-    and @starts == before.starts
-    and @stacked_from == before.stacked_from
-    and (every number: Int { @has(number) == (before.has(number) and number < from) })
-    and (every number: Int {
-      if @has(number) { @record_of(number) == before.record_of(number) }
-    })
-    and @size() <= before.size()
-    and (@size() == before.size() or @count() < before.count())
-    and every oldest in @stacked_from..@next_number() {
-      if before.is_oldest_from(oldest, from) { @size() == before.start_of(oldest) }
-    }
-}
-
-// Whether a record has the lowest number of those from `from` on.
-internal spec fn Store.is_oldest_from(self, number: Int, from: Int) -> Bool {
-  number >= from and @has(number) and every lower in from..number { not @has(lower) }
-}
-
-// Whether every other record has the offset that it had.
-spec fn Store.moved_only(self, before: Store<L>, number: Int) -> Bool {
-  every other in 0..before.next_number() {
-    other == number or @start_of(other) == before.start_of(other)
-  }
-}
-
-// The list that finishing each of these records in turn would give.
-spec fn end_to_end(records: [List<u8>], shape: Shape) -> [u8] {
-  last = records.last() else return []
-  before = end_to_end(records[..records.size - 1], shape)
-  before + repeated_byte(0, rounded_up(before.size, shape.align) - before.size) + last
-}
-
-spec fn padded_sum(records: [List<u8>], shape: Shape) -> Int {
-  records.sum(record => rounded_up(record.size, shape.align))
-}
-
-spec fn are_finished(records: [List<u8>], shape: Shape) -> Bool {
-  every record in records { finished.is_finished(record, shape) }
-}
-
-// Whether each record from a number on starts after all those with lower numbers.
-spec fn are_stacked(starts: [Size], order: Order, from: Size) -> Bool {
-  opaque
-
-  every newer in from..starts.size {
-    every older in 0..newer {
-      if order.holds(older) and order.holds(newer) { starts[older] < starts[newer] }
-    }
-  }
-}
-
-// Whether each record is at the aligned start that its number has, and overlaps no other.
-spec fn are_stored(
-  bytes: [u8],
-  shape: Shape,
-  starts: [Size],
-  numbers: [u32],
-  records: [List<u8>],
-) -> Bool {
-  numbers.size == records.size
-    and (every at, number in numbers {
-      number < starts.size
-        and is_multiple(starts[number], shape.align)
-        and appears_at(bytes, records[at], starts[number])
-    })
-    and every a in 0..numbers.size {
-      every b in 0..numbers.size {
-        a == b
-          or starts[numbers[a]] + records[a].size <= starts[numbers[b]]
-          or starts[numbers[b]] + records[b].size <= starts[numbers[a]]
-      }
-    }
-}

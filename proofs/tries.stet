@@ -1,53 +1,5 @@
-// Terms and lemmas about a try, in which records are only added and taken back.
+// Lemmas about a try, in which records are only added and taken back.
 part of stores
-
-internal spec fn Store.is_stacked_from(self, number: Int) -> Bool {
-  @stacked_from <= number <= @next_number()
-}
-
-// Whether this is the store `before`, with some record added somewhere in its order.
-internal spec fn Store.has_one_more_than(self, before: Store<L>) -> Bool {
-  number = before.next_number()
-  at = @place_of(number)
-  @next_number() == number + 1
-    and @has(number)
-    and @numbers().without(at) == before.numbers()
-    and @records.without(at) == before.records
-    and @moved_only(before, number)
-    and @start_of(number) == rounded_up(before.size(), L.shape.align)
-    and @stacked_from == before.stacked_from
-}
-
-// The lowest number from `from` on that names a record, or the next number if none does.
-spec fn Store.oldest_from(self, from: Int) -> Int {
-  decreases @next_number() - from
-  claim result >= from and every lower in from..result { not @has(lower) }
-  claim @has(result) or result >= @next_number()
-
-  if from >= @next_number() or @has(from) { from } else { @oldest_from(from + 1) }
-}
-
-// Whether this store is in a try that began at `before`. The try's bytes begin at the first aligned
-// offset after that store's, even when its records have all been taken back.
-internal spec fn Store.is_trying(self, before: Store<L>) -> Bool {
-  from = before.next_number()
-  base = rounded_up(before.size(), L.shape.align)
-  oldest = @oldest_from(from)
-  @is_stacked_from(from)
-    and @numbers().filter(number => number < from) == before.numbers()
-    and (every number: Int {
-      if before.has(number) {
-        @has(number)
-          and @record_of(number) == before.record_of(number)
-          and @start_of(number) == before.start_of(number)
-      }
-    })
-    and if @has(oldest) {
-      @start_of(oldest) == base
-    } else {
-      @size() == if @next_number() == from { before.size() } else { base }
-    }
-}
 
 internal proof fn try_begins<L: Layout>(store: Store<L>) { claim store.is_trying(store) }
 

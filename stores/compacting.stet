@@ -1,0 +1,63 @@
+// Gives a store's records as a plain list, in which they lie end to end in their order.
+part of stores
+
+// Returns how many bytes the records would take once compacted. That can be a little more than
+// `size`, since only the last record needs no padding after it.
+pub fn Store.compacted_size(self) -> Size {
+  claim result == @list().size
+  claim never panics
+
+  last = @order.last() else return 0
+  proof end_to_end_size(@records, L.shape)
+  size = @record(last).bytes.size
+  @padded_total - padded(size, L.shape) + size
+}
+
+// Returns the records as a plain list, for `Finished.each`. After any change but `add`, that needs
+// a call of `compact`.
+pub inline fn Store.as_list(self) -> [u8] fails NotCompacted {
+  claim succeeds == @is_compact
+  claim if succeeds { result == @list() }
+
+  if not @is_compact { fail NotCompacted {} }
+  @bytes
+}
+
+// Closes the gaps, and puts the records' bytes in their order. It copies them to a new list, and
+// frees the old one.
+pub fn Store.compact(edit self) {
+  claim @is_compact and @bytes == (old self).list() and @agrees_with(old self)
+  claim never panics
+  claim terminates
+
+  if @is_compact { return }
+
+  var list = List<u8>(), next = @order.first()
+  list.reserve_exact(@compacted_size())
+  spec var done = 0
+  while next is some(number) {
+    invariant 0 <= done <= @records.size and next == @order.numbers.get(done)
+    invariant list == end_to_end(@records[..done], L.shape) and @starts.size == old @starts.size
+    invariant are_stored(list, L.shape, @starts, @order.numbers[..done], @records[..done])
+    invariant every at in done..@records.size {
+      @starts[@order.numbers[at]] == (old @starts)[@order.numbers[at]]
+    }
+
+    decreases @records.size - done
+
+    proof finished.whole_record_is_found(@bytes, L.shape, @starts[number], @records[done])
+    record = stored_at(@bytes, L.shape, @starts[number])
+    prove record == @records[done]
+    list.grow_to(padded(list.size, L.shape), 0)
+    @starts[number] = list.size
+    list.extend(record)
+    next = @order.after(number)
+    proof one_more_record(@records, L.shape, done)
+    spec done += 1
+  }
+
+  proof end_to_end_size(@records, L.shape)
+  @bytes = list
+  @is_compact = true
+  @stacked_from = @starts.size
+}
