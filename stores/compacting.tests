@@ -1,0 +1,29 @@
+import ../test/instructions { a, b, c, listed }
+
+test "compacting puts the records in their order" {
+  var store = edited_store()
+  store.compact()
+  expect store.walk() == [3, 0, 2] and store.offsets() == [0, 16, 56] and store.size() == 72
+}
+
+test "compacting can take more bytes, when another record becomes the last" {
+  var store = store_of([c()])
+  store.add_before(0, a())
+  expect store.walk() == [1, 0] and store.size() == 44 and store.compacted_size() == 48
+  store.compact()
+  expect store.offsets() == [0, 32] and store.size() == 48
+}
+
+test "a store that has only been added to at its end is a plain list, and an edited one isn't" {
+  var store = store_of([a(), b(), a()])
+  expect store.as_list() == listed([a(), b(), a()])
+
+  match each(0..3) {
+    0 => store.delete(2)
+    1 => store.replace(1, c())
+    else => store.add_before(0, c())
+  }
+
+  store.add(c())
+  expect store.as_list() fails NotCompacted {}
+}
