@@ -124,6 +124,65 @@ test "a number that names no record is refused, and uses up no number" {
   expect is_same(store, before) and store.add(a()) == 4
 }
 
+test "each failure says what went wrong" {
+  var store = usual_store(), record = a(), texts = List<Text>()
+  (saved, list) = (store.save(), listed([a(), b(), c()]))
+  _ = store.read(7) catch problem { texts.push("{problem}") }
+  _ = store.take_back(4) catch problem { texts.push("{problem}") }
+  _ = load(saved[..saved.size - 1]) catch problem { texts.push("{problem}") }
+  _ = Finished<Instruction>.at(list, 4) catch problem { texts.push("{problem}") }
+  record.resize(:labels, 1 << 29) catch problem { texts.push("{problem}") }
+
+  expect texts == [
+    "no record has the number 7",
+    "can't take back from 4, which isn't from 0 to the next number",
+    "the saved store is cut short",
+    "a record of this shape can't start at that offset",
+    "a record can't be larger than 4294967295 bytes",
+  ]
+}
+
+test "editing a copy of a store leaves the original as it was" {
+  original = usual_store()
+  saved = original.save()
+  var store = copy original
+  store.replace(2, b())
+  store.take_back(1)
+  store.add(c())
+  expect store.walk() == [0, 3] and store.offsets() == [0, 32] and store.size() == 48
+  expect original.save() == saved and original.as_list().size == 88 and original.next_number() == 3
+}
+
+const call_opcode = 2
+
+// The pass that README.md shows.
+fn run_pass(edit store: Store<Instruction>, check_stack: Record<Instruction>) {
+  var record = Record<Instruction>.new(), next = store.first()
+  while next is some(number) {
+    next = store.after(number)  // Ask first, since a deleted number has nothing after it.
+    opcode = store.read(number).fields()[0]
+    if opcode == 0 {
+      store.delete(number)
+      continue
+    }
+
+    record.reopen(store.read(number))
+    record.push(:operands, u32(42).le_bytes())
+    store.replace(number, record)
+    if opcode == call_opcode { store.add_before(number, check_stack) }
+  }
+
+  store.compact()
+}
+
+test "a pass deletes, replaces and adds records as it walks through them" {
+  var store = store_of([instruction(0, [], [], ""), a(), b()])
+  run_pass(edit store, c())
+  expect store.walk() == [1, 3, 2] and store.offsets() == [0, 32, 48]
+  expect store.walk().map(number => store.read(number).bytes.size) == [32, 16, 40]
+  expect store.as_list().size == 88
+}
+
 // The rest of this file compares a store with a model, over generated steps.
 
 type Count = u8 where it <= 5

@@ -214,6 +214,27 @@ test "a record keeps large alignments as it grows, and once it's finished" {
   expect seen == starts
 }
 
+type Vector = lanes
+
+Vector is Layout {
+  shape = Shape.new([Item { size: 16, align: 16 }])
+
+  fn index(self) -> Size { 0 }
+}
+
+test "records of different kinds can share a list" {
+  var list = List<u8>(), vector = Record<Vector>.new()
+  vector.push(:lanes, "sixteen bytes!!!")
+  expect a().finish(edit list) == 0 and vector.finish(edit list) == 32
+  expect c().finish(edit list) == 64 and list.size == 80
+
+  expect Finished<Instruction>.at(list, 0).bytes == listed([a()])
+  expect Finished<Instruction>.at(list, 64).bytes == listed([c()])
+  found = Finished<Vector>.at(list, 32)
+  expect found.bytes.size == 32 and found.offset(:lanes) == 16
+  expect found.items(:lanes) == "sixteen bytes!!!"
+}
+
 fn stored_notes(notes: [Str]) -> List<u8> {
   var bytes = List<u8>()
   for note in notes {

@@ -27,3 +27,16 @@ test "a store that has only been added to at its end is a plain list, and an edi
   store.add(c())
   expect store.as_list() fails NotCompacted {}
 }
+
+test "an edit that leaves no gap still has to be compacted" {
+  var store = usual_store()
+  store.replace(2, c())
+  expect store.offsets() == [0, 32, 72] and store.size() == 88
+  expect store.save() == usual_store().save() and store.save().size == 111
+
+  var text = ""
+  _ = store.as_list() catch problem { text = "{problem}" }
+  expect text == "a store that has been edited must be compacted to be read as a list"
+  store.compact()
+  expect store.as_list().size == 88
+}

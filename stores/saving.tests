@@ -37,6 +37,17 @@ test "a store with no records left keeps its next number" {
   expect loaded.add(a()) == 4
 }
 
+test "a store whose records were all taken back saves only its numbers, and loads as a plain list" {
+  expect store_of([]).save() == List.filled(8, u8(0))
+  var store = usual_store()
+  store.take_back(0)
+  expect store.save() == [3, 0, 0, 0, 0, 0, 0, 0, 0, 0, 0]
+
+  var loaded = load(store.save())
+  expect loaded.take_back(0) == 0 and loaded.as_list().size == 0
+  expect loaded.add(c()) == 3 and loaded.read(3).start == 0 and loaded.as_list().size == 16
+}
+
 test "saved bytes that contradict themselves are refused" {
   // The flags are at 8, the order at 11, and then A at 23, B at 55 and C at 95.
   var saved = usual_store().save()

@@ -113,6 +113,16 @@ test "inlining is taken back if it doesn't pay, and kept if it does" {
   expect try_inlining(edit store, 2, [0, 1], 72) and store.walk() == [0, 1, 5, 6]
 }
 
+test "a call can be inlined with itself as the body, or with an empty one" {
+  var store = usual_store()
+  expect not try_inlining(edit store, 1, [1], 39)
+  expect store.walk() == [0, 1, 2] and store.size() == 88
+  expect try_inlining(edit store, 1, [1], 40)
+  expect store.walk() == [0, 4, 2] and store.read(4).start == 88 and store.size() == 128
+  expect try_inlining(edit store, 2, [], 0)
+  expect store.walk() == [0, 4] and store.size() == 128
+}
+
 test "inlining that fails leaves no copy behind, and can be tried again" {
   var store = usual_store()
   store.delete(1)
