@@ -141,9 +141,8 @@ internal inline fn try_resize(edit block: [u8], shape: Shape, array: Size, new_c
     return true
   }
 
-  if slides.start_without_moving(block, shape, array, size) is some(start) {
-    slides.take_gap(edit block, shape, array, start, proof_only(size))
-  } else if not slides.make_room(edit block, shape, array, u32(new_count)) {
+  if slides.take_gap(edit block, shape, array, size) is none
+      and not slides.make_room(edit block, shape, array, u32(new_count)) {
     return false
   }
 

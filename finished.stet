@@ -52,6 +52,7 @@ pub inline fn squeeze(block: [u8], edit target: [u8], shape: Shape) -> Size fail
   size = squeezed_size(block, shape)
   if size > target.size { fail NeedsBlock { size } }
 
+  // For speed, `Record.finish` has its own version of this, which appends to a list.
   var end = shape.finished_header_size()
   target[..end].copy_from(block[..end])
   target[shape.fields_size..shape.counts_offset()].fill(0)

@@ -28,15 +28,29 @@ data Push {
 // up to it are placed again.
 data Plan { first: Size?, push: Push, bytes_moved: Size }
 
+// Gives an array room for `size` bytes, if nothing has to move for that, and returns its start. The
+// caller then writes the new items and sets the count.
+internal inline fn take_gap(edit block: [u8], shape: Shape, array: Size, size: Size) -> Size? {
+  proved require is_growth(block, shape, array, size)
+  claim if result is some(start) {
+    has_room(old block, block, shape, array, size)
+      and moved_fewest(old block, block, shape, array, size)
+      and start == starts(block, shape)[array]
+  } else {
+    block == old block
+  }
+
+  claim never panics
+
+  start = try start_without_moving(block, shape, array, size)
+  headers.set_start(edit block, shape, array, start)
+  start
+}
+
 // Returns where an array can have `size` bytes with nothing moved, if there's such a place. That's
 // where it is now, unless it's empty. This is the common case, so it avoids branching on the
 // others.
-internal inline fn start_without_moving(
-  block: [u8],
-  shape: Shape,
-  array: Size,
-  size: Size,
-) -> Size? {
+inline fn start_without_moving(block: [u8], shape: Shape, array: Size, size: Size) -> Size? {
   spec old_starts = starts(block, shape)
   spec old_sizes = sizes(block, shape)
   proved require is_growth(block, shape, array, size)
@@ -78,27 +92,6 @@ internal inline fn start_without_moving(
   // With nothing else to go by, each array aims for an equal part of the block.
   part_start = shape.header_size() + (block.size - shape.header_size()) * array / shape.items.size
   max(lowest, align_down(min(part_start, limit - size), align))
-}
-
-// Gives an array the start that `start_without_moving` found for `size` bytes. The caller then sets
-// its count.
-internal inline fn take_gap(
-  edit block: [u8],
-  shape: Shape,
-  array: Size,
-  start: Size,
-  size: ProofOnly<Int>,
-) {
-  spec old_starts = starts(old block, shape)
-  spec old_sizes = sizes(old block, shape)
-  proved require is_sound(block, shape),
-    is_gap(shape, old_starts, old_sizes, block.size, array, start, size)
-  proved require old_sizes[array] == 0 or start == old_starts[array]
-  claim has_room(old block, block, shape, array, size)
-  claim moved_fewest(old block, block, shape, array, size)
-  claim never panics
-
-  headers.set_start(edit block, shape, array, start)
 }
 
 // Arranges the block so that `array` has room for new_count items, which is more than it has now.

@@ -137,9 +137,10 @@ pub inline fn Record.extend(edit self, array: L, items: [u8]) fails TooLarge {
   new_count = count + items.size / item_size(array)
   old_size = count * item_size(array)
   prove old_size == headers.sizes(@block, L.shape)[array.index()]
-  if slides.start_without_moving(@block, L.shape, array.index(), old_size + items.size)
-      is some(start) {
-    slides.take_gap(edit @block, L.shape, array.index(), start, proof_only(old_size + items.size))
+
+  // The second branch would do for every case, but pushing then takes 2.5 times as long. This one
+  // is inlined where the items' size is known, and doesn't zero their room before it fills it.
+  if slides.take_gap(edit @block, L.shape, array.index(), old_size + items.size) is some(start) {
     spec roomy = @block
     headers.set_count(edit @block, L.shape, array.index(), u32(new_count))
     spec counted = @block
@@ -247,6 +248,8 @@ pub fn Record.finish(self, edit bytes: List<u8>) -> ignorable Size {
   claim bytes == padded + @squeezed()
   claim never panics
 
+  // This appends what `finished.squeeze` writes in place, and both are proved to give `squeezed`.
+  // Calling that would mean zeroing the room first, which takes 20% to 50% longer.
   start = shapes.align_up(bytes.size, L.shape.align)
   bytes.grow_to(start, 0)
   bytes.extend(@block[..L.shape.finished_header_size()])
