@@ -1,5 +1,13 @@
-// Gives out numbers, and keeps some of them in an order. It's a doubly linked list that takes 8
-// bytes for each number given.
+// Gives out numbers, and keeps some of them in an order. It takes 8 bytes for each number given.
+//
+// The numbers in the order make a doubly linked list. The others are gone, and never come back.
+// Consecutive gone numbers make a run, and the two ends of a run lead to each other, so that
+// `highest` can pass the whole run in one step. Both uses share a number's Links:
+//
+//     the number is        previous                  next
+//     in the order         the number before it      the number after it
+//     at an end of a run   the run's other end       itself
+//     inside a run         stale, and never read     itself
 
 import ./headers { word_at }
 
@@ -8,8 +16,6 @@ pub const max_numbers = 0xffff_ffff
 
 const nowhere: u32 = max_numbers
 
-// A number that has left the order has itself as `next`. Consecutive ones make a run, and each end
-// of a run has the other end as `previous`, so that the whole run can be passed in one step.
 data Links { previous: u32, next: u32 }
 
 internal type Order {
@@ -35,23 +41,12 @@ internal fn Order.new() -> Order {
   Order { links: [], head: nowhere, tail: nowhere, count: 0, numbers: proof_only([]) }
 }
 
-inline fn unlinked(number: u32) -> Links { Links { previous: number, next: number } }
-
-inline fn is_gone(links: [Links], number: Int) -> Bool {
-  0 <= number < links.size and links[number].next == number
-}
-
-inline fn mark_run(edit links: [Links], first: u32, last: u32) {
-  links[first].previous = last
-  links[last].previous = first
-}
-
 internal inline fn Order.given(self) -> Size { @links.size }
 
 internal inline fn Order.has(self, number: Int) -> Bool {
   claim result == @holds(number)
 
-  0 <= number < @links.size and @links[number].next != number
+  0 <= number < @links.size and not is_gone(@links, number)
 }
 
 internal inline fn Order.first(self) -> u32? {
@@ -80,19 +75,18 @@ internal inline fn Order.after(self, number: Int) -> u32? {
   followed(@links[number].next)
 }
 
-// Returns the highest number that's in the order.
+// Returns the highest number that's in the order, or none if that's empty.
 internal inline fn Order.highest(self) -> u32? {
   claim if result is some(number) { @holds(number) }
   claim every other: Int {
     if @holds(other) { result is some(number) and other <= number }
   }
 
-  top = @links.size - 1
-  u32.of(if is_gone(@links, top) { Int(@links[top].previous) - 1 } else { top })
-}
+  if @count == 0 { return none }
 
-inline fn followed(link: u32) -> u32? {
-  if link == nowhere { none } else { link }
+  // If the newest number is gone, the answer is just below its run.
+  newest = u32(@links.size - 1)
+  if is_gone(@links, newest) { other_end(@links, newest) - 1 } else { newest }
 }
 
 // Gives the next number, and puts it just before another, or last if that's none. Returns none if
@@ -140,13 +134,13 @@ internal fn Order.remove(edit self, number: u32) {
   Links { previous, next } = @links[number]
   if previous == nowhere { @head = next } else { @links[previous].next = next }
   if next == nowhere { @tail = previous } else { @links[next].previous = previous }
-  @links[number] = unlinked(number)
+  @links[number] = gone_links(number)
   @count -= 1
   @numbers = proof_only(@numbers.without(at))
 
   // The number joins any runs that are beside it.
-  first = if is_gone(@links, Int(number) - 1) { @links[number - 1].previous } else { number }
-  last = if is_gone(@links, Int(number) + 1) { @links[number + 1].previous } else { number }
+  first = if is_gone(@links, Int(number) - 1) { other_end(@links, number - 1) } else { number }
+  last = if is_gone(@links, Int(number) + 1) { other_end(@links, number + 1) } else { number }
   prove are_distinct(@numbers)
     and are_linked(@links, @numbers)
     and are_others_gone(@links, @numbers)
@@ -194,11 +188,34 @@ internal fn Order.load(flags: [u8], listed: [u8]) -> Order? {
 
   claim never panics
 
-  var links = List.filled_by(flags.size, number => unlinked(u32(number)))
+  var links = List.filled_by(flags.size, number => gone_links(u32(number)))
+  Chain { head, tail, numbers } = try link_in_order(edit links, listed)
+  prove every original: Order {
+    if original.is_saved_as(flags, listed) { original.numbers == numbers }
+  }
+
+  if not flags_agree(flags, links) { return none }
+  mark_runs(edit links, flags, numbers)
+  proof pigeonhole_in_range(numbers, each => each, 0, links.size)
+  Order { links, head, tail, count: listed.size / 4, numbers }
+}
+
+// The ends of a linked list, and its numbers.
+data Chain { head: u32, tail: u32, numbers: ProofOnly<List<u32>> }
+
+// Links the numbers that are listed, among links that all start out as gone. Returns none if one is
+// listed twice, or was never given.
+inline fn link_in_order(edit links: [Links], listed: [u8]) -> Chain? {
+  proved require links.size <= max_numbers, are_others_gone(links, [])
+  claim if result is some(chain) {
+    are_linked(links, chain.numbers)
+      and every at, number in chain.numbers { number == word_at(listed, 4 * at) }
+  }
+
   var head = nowhere, tail = nowhere
   spec var numbers = List<u32>()
   for at in 0..listed.size / 4 {
-    invariant links.size == flags.size and numbers.size == at
+    invariant links.size == old links.size and numbers.size == at
     invariant are_distinct(numbers)
       and are_linked(links, numbers)
       and are_others_gone(links, numbers)
@@ -213,31 +230,65 @@ internal fn Order.load(flags: [u8], listed: [u8]) -> Order? {
     spec numbers += [number]
   }
 
-  prove every original: Order {
-    if original.is_saved_as(flags, listed) { original.numbers == numbers }
+  Chain { head, tail, numbers: proof_only(numbers) }
+}
+
+// Whether each number's flag is 0 if it's gone, and 1 if it isn't.
+inline fn flags_agree(flags: [u8], links: [Links]) -> Bool {
+  require flags.size == links.size
+  claim result == are_flagged(links, flags, flags.size)
+
+  // With no branch, this loop is vectorized.
+  var differences = u8(0)
+  for number, flag in flags {
+    invariant (differences == 0) == are_flagged(links, flags, number)
+
+    differences |= flag ^ u8(not is_gone(links, number))
   }
 
-  var run_start = 0
+  differences == 0
+}
+
+// Marks each run of numbers whose flags are 0, and leaves the linked list as it is.
+inline fn mark_runs(edit links: [Links], flags: [u8], numbers: ProofOnly<List<u32>>) {
+  proved require links.size == flags.size <= max_numbers, are_flagged(links, flags, flags.size)
+  proved require are_linked(links, numbers), are_others_gone(links, numbers)
+  claim are_linked(links, numbers) and are_others_gone(links, numbers)
+  claim are_runs_marked(links, links.size)
+
+  var first = 0
   for number, flag in flags {
-    invariant links.size == flags.size
-      and are_linked(links, numbers)
+    invariant are_linked(links, numbers)
       and are_others_gone(links, numbers)
+      and are_flagged(links, flags, flags.size)
 
     // A run is marked as far as it has been read, and marked again each time that it grows.
     invariant are_runs_marked(links, number)
-    invariant run_start == number or is_run(links, number, run_start, number - 1)
-    invariant not is_in_run(links, number, run_start - 1)
+    invariant first == number or is_run(links, number, first, number - 1)
+    invariant not is_in_run(links, number, first - 1)
 
-    if flag != u8(not is_gone(links, number)) { return none }
-    if flag == 1 {
-      run_start = number + 1
-    } else {
-      mark_run(edit links, u32(run_start), u32(number))
-    }
+    if flag == 1 { first = number + 1 } else { mark_run(edit links, u32(first), u32(number)) }
   }
+}
 
-  proof pigeonhole_in_range(numbers, each => each, 0, links.size)
-  Order { links, head, tail, count: listed.size / 4, numbers: proof_only(numbers) }
+inline fn followed(link: u32) -> u32? {
+  if link == nowhere { none } else { link }
+}
+
+// The links of a gone number that's a run by itself.
+inline fn gone_links(number: u32) -> Links { Links { previous: number, next: number } }
+
+// Whether a number was given, and has left the order.
+inline fn is_gone(links: [Links], number: Int) -> Bool {
+  0 <= number < links.size and links[number].next == number
+}
+
+// Returns the last number of a run, given its first, or the first, given its last.
+inline fn other_end(links: [Links], end: u32) -> u32 { links[end].previous }
+
+inline fn mark_run(edit links: [Links], first: u32, last: u32) {
+  links[first].previous = last
+  links[last].previous = first
 }
 
 // The claims are written in these terms.
@@ -264,6 +315,13 @@ spec fn are_linked(links: [Links], numbers: [u32]) -> Bool {
 spec fn are_others_gone(links: [Links], numbers: [u32]) -> Bool {
   every number, each in links {
     each.next == number or (number <= max_numbers and numbers.has(u32(number)))
+  }
+}
+
+// Whether each number below `end` has the flag 0 if it's gone, and 1 if it isn't.
+spec fn are_flagged(links: [Links], flags: [u8], end: Int) -> Bool {
+  end <= min(links.size, flags.size) and every number in 0..end {
+    flags[number] == if links[number].next == number { 0 } else { 1 }
   }
 }
 
