@@ -8,7 +8,7 @@
 pub module
 
 import ./arrangements { is_arranged_before, packed_end }
-import ./headers { contents, is_resized, is_sound, resized, size_with_count }
+import ./headers { contents, is_resized, resized, size_with_count }
 import ./shapes { align_down, align_up, is_multiple, max_size }
 import ./slides
 
@@ -38,7 +38,7 @@ pub inline fn init(edit block: [u8], shape: Shape) fails NeedsBlock {
 // Whether the header describes arrays that are aligned, in order and inside the block. That stays
 // true from `init` on, unless the caller writes over the counts or cuts the block short.
 pub inline fn is_intact(block: [u8], shape: Shape) -> Bool {
-  claim result == is_sound(block, shape)
+  claim result == headers.is_intact(block, shape)
   claim never panics
 
   var end = shape.header_size()
@@ -102,7 +102,7 @@ pub inline fn resize(edit block: [u8], shape: Shape, array: Size, new_count: Int
   claim fails == (needed > block.size)
   claim if succeeds {
     is_resized(old block, block, shape, array, new_count)
-      and headers.moved_least(old block, block, shape, array, new_count)
+      and headers.moved_no_more_than_needed(old block, block, shape, array, new_count)
   }
 
   claim if fails { block == old block }
@@ -121,14 +121,14 @@ pub inline fn resize(edit block: [u8], shape: Shape, array: Size, new_count: Int
 // room.
 internal inline fn try_resize(edit block: [u8], shape: Shape, array: Size, new_count: Int) -> Bool {
   require array < shape.items.size, new_count >= 0
-  proved require is_sound(block, shape)
+  proved require headers.is_intact(block, shape)
   spec needed = size_with_count(old block, shape, array, new_count)
   claim if fails { needed > max_size and block == old block }
   claim if succeeds and not result { needed > block.size and block == old block }
   claim if succeeds and result {
     needed <= block.size
       and is_resized(old block, block, shape, array, new_count)
-      and headers.moved_least(old block, block, shape, array, new_count)
+      and headers.moved_no_more_than_needed(old block, block, shape, array, new_count)
   }
 
   claim never panics
@@ -197,7 +197,7 @@ pub inline fn resize_into(block: [u8], edit target: [u8], shape: Shape, array: S
 
   spec laid_out = target
   for other in 0..shape.items.size {
-    invariant is_sound(target, shape) and headers.same_fields(block, target, shape)
+    invariant headers.is_intact(target, shape) and headers.same_fields(block, target, shape)
     invariant headers.same_counts(laid_out, target, shape) and target.size == laid_out.size
     invariant every earlier in 0..other {
       contents(target, shape, earlier)
@@ -214,7 +214,7 @@ internal inline fn lay_out(edit block: [u8], shape: Shape, needed: Size) {
   spec wanted = headers.sizes(old block, shape)
   proved require needed == packed_end(shape, wanted, shape.header_end(), 0, wanted.size),
     needed <= block.size <= max_size
-  claim block.size == old block.size and is_sound(block, shape)
+  claim block.size == old block.size and headers.is_intact(block, shape)
   claim headers.same_fields(old block, block, shape)
     and headers.same_counts(old block, block, shape)
   claim never panics
@@ -278,7 +278,7 @@ inline fn portion(spare: Size, size: Size, total: Size) -> Size {
 
 // Fills an array with as many of these bytes as it has room for, and then with zeros.
 internal inline fn fill_array(edit block: [u8], shape: Shape, array: Size, bytes: [u8]) {
-  proved require array < shape.items.size, is_sound(block, shape)
+  proved require array < shape.items.size, headers.is_intact(block, shape)
   claim block.size == old block.size and headers.same_counts(old block, block, shape)
   claim headers.is_changed_to(
     old block,

@@ -169,7 +169,7 @@ pub inline fn reopen(record: [u8], edit block: [u8], shape: Shape) fails TooLarg
   blocks.lay_out(edit block, shape, needed)
   for array, item in shape.items {
     invariant end == stated_end(record, shape, array) and block.size == old block.size
-    invariant headers.is_sound(block, shape) and headers.same_fields(record, block, shape)
+    invariant headers.is_intact(block, shape) and headers.same_fields(record, block, shape)
     invariant headers.same_counts(record, block, shape)
     invariant every earlier in 0..array {
       headers.contents(block, shape, earlier) == stated_items(record, shape, earlier)
@@ -303,9 +303,9 @@ internal spec fn open_size(record: [u8], shape: Shape) -> Int {
   headers.tight_end(record, shape, shape.header_end(), 0, shape.items.size)
 }
 
-// Whether a block holds a sound open record with the fields and the arrays of a finished one.
+// Whether a block holds an intact open record with the fields and the arrays of a finished one.
 internal spec fn is_reopened(record: [u8], block: [u8], shape: Shape) -> Bool {
-  headers.is_sound(block, shape)
+  headers.is_intact(block, shape)
     and headers.same_fields(record, block, shape)
     and headers.same_counts(record, block, shape)
     and every array in 0..shape.items.size {

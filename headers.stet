@@ -45,7 +45,7 @@ internal inline fn set_start(edit block: [u8], shape: Shape, array: Size, offset
 
 // Lowers an array's count. An array that becomes empty gives up its place.
 internal inline fn shrink(edit block: [u8], shape: Shape, array: Size, items: u32) {
-  proved require is_sound(block, shape),
+  proved require is_intact(block, shape),
     array < shape.items.size,
     items * shape.items[array].size <= sizes(block, shape)[array]
   claim block.size == old block.size and is_resized(old block, block, shape, array, items)
@@ -55,7 +55,7 @@ internal inline fn shrink(edit block: [u8], shape: Shape, array: Size, items: u3
   set_count(edit block, shape, array, items)
   if items == 0 { set_start(edit block, shape, array, 0) }
   prove (items == 0) == (sizes(block, shape)[array] == 0)
-  prove is_sound(block, shape)
+  prove is_intact(block, shape)
 }
 
 // The number of bytes in an array.
@@ -184,14 +184,15 @@ internal spec fn sizes(block: [u8], shape: Shape) -> [Int] {
   range_list(0, shape.items.size).map(array => array_size(block, shape, array))
 }
 
-// Whether an open record's header describes arrays that are well placed in its block.
-internal spec fn is_sound(block: [u8], shape: Shape) -> Bool {
+// Whether an open record's header describes arrays that are well placed in its block. This is the
+// definition, and `blocks.is_intact` is the code that's proved to test it.
+internal spec fn is_intact(block: [u8], shape: Shape) -> Bool {
   is_arranged(shape, starts(block, shape), sizes(block, shape), block.size)
 }
 
 // Whether a block holds an open record whose arrays are empty and whose fields are zero.
 internal spec fn is_blank(block: [u8], shape: Shape) -> Bool {
-  is_sound(block, shape)
+  is_intact(block, shape)
     and (every at in 0..shape.fields_size { block[at] == 0 })
     and every array in 0..shape.items.size { stated_count(block, shape, array) == 0 }
 }
@@ -215,7 +216,7 @@ internal spec fn resized(bytes: [u8], size: Int) -> [u8] {
   if size <= bytes.size { bytes[..size] } else { bytes + repeated_byte(0, size - bytes.size) }
 }
 
-// Whether `after` is a sound record that's the same as `before`, in its fields and in all of its
+// Whether `after` is an intact record that's the same as `before`, in its fields and in all of its
 // arrays but one. That one now has `count` items, whose bytes are `items`.
 internal spec fn is_changed_to(
   before: [u8],
@@ -226,7 +227,7 @@ internal spec fn is_changed_to(
   items: [u8],
 ) -> Bool {
   array < shape.items.size
-    and is_sound(after, shape)
+    and is_intact(after, shape)
     and same_fields(before, after, shape)
     and counts(after, shape) == counts(before, shape).with_item_at(array, count)
     and contents(after, shape, array) == items
@@ -280,7 +281,7 @@ internal spec fn has_room(before: [u8], after: [u8], shape: Shape, array: Size, 
 
 // Whether no arrangement of the block in which `array` has `size` bytes would have moved fewer
 // bytes.
-internal spec fn moved_fewest(
+internal spec fn is_cheapest_arrangement(
   before: [u8],
   after: [u8],
   shape: Shape,
@@ -305,8 +306,9 @@ internal spec fn moved_nothing(before: [u8], after: [u8], shape: Shape) -> Bool 
   }
 }
 
-// Whether giving an array this count, in the same block, moved no more than it had to.
-internal spec fn moved_least(
+// Whether giving an array this count, in the same block, moved nothing if it didn't grow, and chose
+// the cheapest arrangement if it did.
+internal spec fn moved_no_more_than_needed(
   before: [u8],
   after: [u8],
   shape: Shape,
@@ -318,7 +320,7 @@ internal spec fn moved_least(
   if size <= sizes(before, shape)[array] {
     moved_nothing(before, after, shape)
   } else {
-    moved_fewest(before, after, shape, array, size)
+    is_cheapest_arrangement(before, after, shape, array, size)
   }
 }
 

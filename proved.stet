@@ -183,7 +183,7 @@ pub fn squeeze_then_read(
 
 fn reads_as(record: [u8], block: [u8], shape: Shape, array: Size) -> Bool {
   proved require array < shape.items.size,
-    headers.is_sound(block, shape),
+    headers.is_intact(block, shape),
     record == finished.squeezed(block, shape)
   claim result
 

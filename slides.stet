@@ -8,7 +8,8 @@ part proofs/slides
 
 import ./arrangements { bytes_before, is_arranged, is_gap, others_in, packed_end }
 import ./headers {
-  contents, has_room, is_sound, moved_fewest, same_record, size_with_count, sizes, starts,
+  contents, has_room, is_intact, is_cheapest_arrangement, same_record, size_with_count, sizes,
+  starts,
 }
 import ./shapes { Shape, align_down, align_up, is_multiple, max_size, rounded_up }
 
@@ -34,7 +35,7 @@ internal inline fn take_gap(edit block: [u8], shape: Shape, array: Size, size: S
   proved require is_growth(block, shape, array, size)
   claim if result is some(start) {
     has_room(old block, block, shape, array, size)
-      and moved_fewest(old block, block, shape, array, size)
+      and is_cheapest_arrangement(old block, block, shape, array, size)
       and start == starts(block, shape)[array]
   } else {
     block == old block
@@ -103,7 +104,7 @@ internal fn make_room(edit block: [u8], shape: Shape, array: Size, new_count: u3
   proved require is_growth(block, shape, array, size), size <= max_size
   claim if result {
     has_room(old block, block, shape, array, size)
-      and moved_fewest(old block, block, shape, array, size)
+      and is_cheapest_arrangement(old block, block, shape, array, size)
   } else {
     size_with_count(old block, shape, array, new_count) > block.size and block == old block
   }
@@ -198,7 +199,7 @@ inline fn end_when_packed(block: [u8], shape: Shape, array: Size, size: Size, fi
 // Works out what has to move if `array` is to end at `array_end`. Returns none if that would push
 // something out of the block.
 inline fn push_right(block: [u8], shape: Shape, array: Size, array_end: Size) -> Push? {
-  proved require is_sound(block, shape), array < shape.items.size, 0 < array_end <= 8 * max_size
+  proved require is_intact(block, shape), array < shape.items.size, 0 < array_end <= 8 * max_size
   claim if result is some(push) { is_push(block, shape, array, array_end, push) }
   claim every wall in array + 1..shape.items.size + 1 {
     if clears(block, shape, array, array_end, wall) { result is some(push) and push.wall <= wall }
@@ -231,7 +232,7 @@ inline fn push_right(block: [u8], shape: Shape, array: Size, array_end: Size) ->
 
 // Returns the end of the header, or of the array before `first`, which mustn't be empty.
 inline fn left_wall_end(block: [u8], shape: Shape, first: Size) -> Size {
-  proved require is_sound(block, shape), first < shape.items.size
+  proved require is_intact(block, shape), first < shape.items.size
   claim result == wall_end(block, shape, first) and result <= block.size
   claim never panics
 
@@ -321,14 +322,14 @@ inline fn slide_right(
 ) {
   spec old_starts = starts(old block, shape)
   spec old_sizes = sizes(old block, shape)
-  proved require is_sound(block, shape),
+  proved require is_intact(block, shape),
     array < shape.items.size,
     array_end > 0,
     is_push(block, shape, array, array_end, push)
   proved require is_share(shape, old_sizes, array, array + 1, push.wall, share),
     is_share(shape, old_sizes, array, array + 1, push.wall, slack)
   proved require slack + share * others_in(old_sizes, array, array + 1, push.wall) <= push.spare
-  claim is_sound(block, shape) and same_record(old block, block, shape)
+  claim is_intact(block, shape) and same_record(old block, block, shape)
   claim is_free_up_to(block, shape, array + 1, array_end + slack)
   claim every other in 0..shape.items.size {
     array < other < push.wall or starts(block, shape)[other] == old_starts[other]
@@ -338,7 +339,7 @@ inline fn slide_right(
 
   var limit = push.limit
   for other in reverse array + 1..push.wall {
-    invariant is_sound(block, shape) and same_record(old block, block, shape)
+    invariant is_intact(block, shape) and same_record(old block, block, shape)
     invariant is_free_up_to(block, shape, other, limit)
     invariant packed_end(shape, old_sizes, array_end, array + 1, other)
         + slack
@@ -415,7 +416,7 @@ inline fn slide_left(
   spec var shares = if first > 0 { 1 } else { 0 }
   var end = left_wall_end(block, shape, first) + if first > 0 { share } else { 0 }
   for other in first..array {
-    invariant is_sound(block, shape) and same_record(old block, block, shape)
+    invariant is_intact(block, shape) and same_record(old block, block, shape)
     invariant shares == (if first > 0 { 1 } else { 0 }) + others_in(old_sizes, array, first, other)
     invariant shape.header_end()
       <= end
@@ -516,7 +517,7 @@ inline fn spare_share(block: [u8], shape: Shape, array: Size, plan: Plan) -> Siz
 inline fn move(edit block: [u8], shape: Shape, array: Size, to: Size, room: ProofOnly<Int>) {
   spec old_starts = starts(old block, shape)
   spec old_sizes = sizes(old block, shape)
-  proved require is_sound(block, shape),
+  proved require is_intact(block, shape),
     is_gap(shape, old_starts, old_sizes, block.size, array, to, room),
     old_sizes[array] <= room
   claim has_room(old block, block, shape, array, room)
@@ -532,7 +533,7 @@ inline fn move(edit block: [u8], shape: Shape, array: Size, to: Size, room: Proo
   headers.set_start(edit block, shape, array, to)
 }
 
-// Whether a sound record's array would grow if it had `size` bytes.
+// Whether an intact record's array would grow if it had `size` bytes.
 internal spec fn is_growth(block: [u8], shape: Shape, array: Size, size: Int) -> Bool {
-  is_sound(block, shape) and array < shape.items.size and sizes(block, shape)[array] < size
+  is_intact(block, shape) and array < shape.items.size and sizes(block, shape)[array] < size
 }

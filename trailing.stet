@@ -39,7 +39,7 @@ pub trait Layout: Plain {
 
 // An open record that owns its block, and replaces it only when the arrays no longer fit.
 pub type Record<L: Layout> { block: List<u8> }
-  claim headers.is_sound(@block, L.shape)
+  claim headers.is_intact(@block, L.shape)
 
 // Makes a record whose arrays are empty and whose fields are zero. Its block has `room` bytes after
 // the header.
@@ -417,7 +417,7 @@ internal spec fn Record.took_room_for(
   if was_refused { return false }
   if needed > before.block.size { return is_doubled(before.block.size, @block.size, needed) }
   @block.size == before.block.size
-    and headers.moved_least(before.block, @block, L.shape, array.index(), count)
+    and headers.moved_no_more_than_needed(before.block, @block, L.shape, array.index(), count)
 }
 
 // Whether a block has doubled, unless that would be too small for the record or too large for any.

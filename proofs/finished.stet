@@ -2,7 +2,7 @@
 part of finished
 
 proof fn squeezed_sizes(block: [u8], shape: Shape, arrays: Size) {
-  require headers.is_sound(block, shape), arrays <= shape.items.size
+  require headers.is_intact(block, shape), arrays <= shape.items.size
   decreases arrays
   claim squeezed_before(block, shape, arrays).size == stated_end(block, shape, arrays)
 
@@ -11,7 +11,7 @@ proof fn squeezed_sizes(block: [u8], shape: Shape, arrays: Size) {
 }
 
 internal proof fn squeeze_one_more(block: [u8], shape: Shape, array: Size) {
-  require headers.is_sound(block, shape), array < shape.items.size
+  require headers.is_intact(block, shape), array < shape.items.size
 
   spec before = squeezed_before(block, shape, array)
   spec bytes = headers.contents(block, shape, array)
@@ -28,7 +28,7 @@ internal proof fn squeeze_one_more(block: [u8], shape: Shape, array: Size) {
 }
 
 proof fn squeezing_never_grows(block: [u8], shape: Shape) {
-  require headers.is_sound(block, shape)
+  require headers.is_intact(block, shape)
   claim squeezed(block, shape).size == stated_size(block, shape) <= block.size
 
   sizes = headers.sizes(block, shape)
@@ -58,7 +58,7 @@ proof fn later_arrays_only_add(block: [u8], shape: Shape, fewer: Size, more: Siz
 // Bytes that begin with a squeezed record have its size, fields and counts, and each array is where
 // those counts say.
 internal proof fn squeezed_reads_back(block: [u8], bytes: [u8], shape: Shape, array: Size) {
-  require headers.is_sound(block, shape),
+  require headers.is_intact(block, shape),
     array < shape.items.size,
     squeezed(block, shape).is_prefix_of(bytes)
 
@@ -78,7 +78,7 @@ internal proof fn squeezed_reads_back(block: [u8], bytes: [u8], shape: Shape, ar
 }
 
 internal proof fn squeezed_is_finished(block: [u8], shape: Shape) {
-  require headers.is_sound(block, shape)
+  require headers.is_intact(block, shape)
 
   spec record = squeezed(block, shape)
   claim is_finished(record, shape)

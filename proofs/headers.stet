@@ -66,7 +66,7 @@ internal proof fn tight_is_packed(block: [u8], shape: Shape, offset: Int, first:
 
 // Writing to one array's bytes changes nothing else.
 internal proof fn items_were_written(before: [u8], after: [u8], shape: Shape, array: Size) {
-  require is_sound(before, shape), array < shape.items.size
+  require is_intact(before, shape), array < shape.items.size
 
   spec from = starts(before, shape)[array]
   spec to = from + sizes(before, shape)[array]
@@ -86,7 +86,7 @@ internal proof fn items_were_written(before: [u8], after: [u8], shape: Shape, ar
   same_header(before, after, shape)
 }
 
-// A record that's sound is no smaller than the size that its counts need.
+// A record that's intact is no smaller than the size that its counts need.
 internal proof fn resized_record_fits(
   before: [u8],
   after: [u8],
@@ -94,7 +94,7 @@ internal proof fn resized_record_fits(
   array: Size,
   new_count: Int,
 ) {
-  require array < shape.items.size, new_count >= 0, is_sound(after, shape)
+  require array < shape.items.size, new_count >= 0, is_intact(after, shape)
   require counts(after, shape) == counts(before, shape).with_item_at(array, new_count)
   claim size_with_count(before, shape, array, new_count) <= after.size
 
@@ -152,12 +152,12 @@ internal proof fn room_was_filled(
 // A caller may write anything in the fields and the arrays. The functions that lend them can't have
 // steps, so this applies by itself.
 internal proof fn only_the_header_matters(before: [u8], after: [u8], shape: Shape) {
-  about is_sound(before, shape), is_sound(after, shape)
+  about is_intact(before, shape), is_intact(after, shape)
 
-  require is_sound(before, shape), before.size == after.size
+  require is_intact(before, shape), before.size == after.size
   require every at in shape.fields_size..shape.header_end() { before[at] == after[at] }
 
-  claim is_sound(after, shape)
+  claim is_intact(after, shape)
 
   same_header(before, after, shape)
 }

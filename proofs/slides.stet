@@ -155,7 +155,7 @@ proof fn shares_scale(
 proof fn sizes_are_small(block: [u8], shape: Shape) {
   spec old_sizes = sizes(block, shape)
 
-  require is_sound(block, shape)
+  require is_intact(block, shape)
 
   claim every stop in 0..shape.items.size + 1 { bytes_before(old_sizes, stop) <= max_size }
   claim every array in 0..shape.items.size {
@@ -387,7 +387,7 @@ proof fn cheapest_moves_fewest(
       or starts(after, shape)[other] == old_starts[other]
   }
 
-  claim moved_fewest(before, after, shape, array, size)
+  claim is_cheapest_arrangement(before, after, shape, array, size)
 
   arrangements.moved_and_run(
     old_starts,
