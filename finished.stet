@@ -117,19 +117,6 @@ pub inline fn count(record: [u8], shape: Shape, array: Size) -> Size {
 pub inline fn offset(record: [u8], shape: Shape, array: Size) -> Size {
   require array < shape.items.size, shape.finished_header_size() <= record.size
   claim result == stated_offset(record, shape, array)
-  claim result % shape.items[array].align == 0
-  claim if result > 0 {
-    result + headers.stated_count(record, shape, array) * shape.items[array].size
-      == stated_end(record, shape, array + 1)
-  }
-
-  claim if result > 0 {
-    result >= stated_end(record, shape, array)
-  } else {
-    headers.stated_count(record, shape, array) == 0
-  }
-
-  claim result + headers.array_size(record, shape, array) <= stated_size(record, shape)
 
   if count(record, shape, array) == 0 { return 0 }
   align_up(end_before(record, shape, array), shape.items[array].align)
@@ -287,6 +274,14 @@ internal spec fn stated_end(record: [u8], shape: Shape, arrays: Int) -> Int {
 
 // Where one of its arrays starts, or 0 if that's empty.
 internal spec fn stated_offset(record: [u8], shape: Shape, array: Int) -> Int {
+  // An array is aligned, comes after the header and the arrays before it, and ends in the record.
+  claim if 0 <= array < shape.items.size {
+    result % shape.items[array].align == 0
+      and (headers.stated_count(record, shape, array) == 0
+        or result >= stated_end(record, shape, array))
+      and result + headers.array_size(record, shape, array) <= stated_size(record, shape)
+  }
+
   size = headers.array_size(record, shape, array)
   if size == 0 { 0 } else { stated_end(record, shape, array + 1) - size }
 }
