@@ -25,7 +25,10 @@ pub type Store<L: Layout> {
 
   // The total of the records' sizes, with each one rounded up to the shape's alignment.
   padded_total: Size,
-  is_compact: Bool,
+
+  // Whether there has been any change but `add` since the store was made, loaded or compacted. If
+  // not, the bytes are a plain list. An edit sets this even if it happens to leave no gap.
+  is_edited: Bool,
 
   // Each record from this number on lies after all those with lower numbers, as it did when it was
   // added. Whatever moves a record raises this to the next number.
@@ -38,11 +41,11 @@ pub type Store<L: Layout> {
   claim are_finished(@records, L.shape)
   claim are_stored(@bytes, L.shape, @starts, @order.numbers, @records)
   claim @padded_total == padded_sum(@records, L.shape) <= rounded_up(@bytes.size, L.shape.align)
-  claim if @is_compact { @bytes == end_to_end(@records, L.shape) }
+  claim if not @is_edited { @bytes == end_to_end(@records, L.shape) }
   claim @stacked_from <= @starts.size and are_stacked(@starts, @order, @stacked_from)
 
 pub fn Store.new() -> Store<L> {
-  claim result.next_number() == 0 and result.records.size == 0 and result.is_compact
+  claim result.next_number() == 0 and result.records.size == 0 and not result.is_edited
   claim never panics
 
   Store {
@@ -50,7 +53,7 @@ pub fn Store.new() -> Store<L> {
     starts: [],
     order: Order.new(),
     padded_total: 0,
-    is_compact: true,
+    is_edited: false,
     stacked_from: 0,
     records: proof_only([]),
   }
@@ -84,7 +87,7 @@ pub inline fn Store.before(self, number: Int) -> u32? fails NoRecord {
   claim if succeeds { result == @numbers().get(@place_of(number) - 1) }
   claim never panics
 
-  @check(number)
+  @check_has_record(number)
   @order.before(number)
 }
 
@@ -94,7 +97,7 @@ pub inline fn Store.after(self, number: Int) -> u32? fails NoRecord {
   claim if succeeds { result == @numbers().get(@place_of(number) + 1) }
   claim never panics
 
-  @check(number)
+  @check_has_record(number)
   @order.after(number)
 }
 
@@ -111,7 +114,7 @@ pub inline fn Store.read(self, number: Int) -> Finished<L> fails NoRecord {
 
   claim never panics
 
-  @check(number)
+  @check_has_record(number)
   @record(number)
 }
 
@@ -125,7 +128,7 @@ pub fn Store.add(edit self, record: Record<L>) -> ignorable u32 fails OutOfNumbe
   claim if fails {
     identical(self, old self)
   } else {
-    @was_added_to(old self, old @records.size, result, record) and @is_compact == old @is_compact
+    @was_added_to(old self, old @records.size, result, record) and @is_edited == old @is_edited
   }
 
   claim never panics
@@ -152,7 +155,7 @@ pub fn Store.add_before(edit self, number: Int, record: Record<L>) -> ignorable 
 
   claim never panics
 
-  @check(number)
+  @check_has_record(number)
   @insert(record, before: u32(number))
 }
 
@@ -164,7 +167,7 @@ fn Store.insert(edit self, record: Record<L>, before: u32?) -> u32 fails OutOfNu
     identical(self, old self)
   } else {
     @was_added_to(old self, at, result, record)
-      and @is_compact == (old @is_compact and before is none)
+      and @is_edited == (old @is_edited or before is not none)
   }
 
   claim never panics
@@ -175,7 +178,7 @@ fn Store.insert(edit self, record: Record<L>, before: u32?) -> u32 fails OutOfNu
   @starts.push(start)
   proof stays_stacked(old @starts, old @order, @order, @stacked_from, start)
   @padded_total += padded(@bytes.size - start, L.shape)
-  if before is not none { @is_compact = false }
+  if before is not none { @is_edited = true }
   @records = proof_only(@records[..at] + [record.squeezed()] + @records[at..])
   proof {
     finished.squeezed_is_finished(record.raw_block(), L.shape)
@@ -214,7 +217,7 @@ pub fn Store.replace(edit self, number: Int, record: Record<L>) fails NoRecord {
 
   (old_size, new_size) = (@read(number).bytes.size, record.finished_size())
   start = @starts[number]
-  if @bytes.size <= padded(start + old_size, L.shape) {
+  if @has_only_padding_after(start + old_size) {
     proof record_at_end_lies_last(self, number)
     @bytes.truncate(start)
     record.finish(edit @bytes)
@@ -226,7 +229,7 @@ pub fn Store.replace(edit self, number: Int, record: Record<L>) fails NoRecord {
   }
 
   @padded_total += padded(new_size, L.shape) - padded(old_size, L.shape)
-  @is_compact = false
+  @is_edited = true
   @records = proof_only(@records.with_item_at(at, record.squeezed()))
   proof finished.squeezed_is_finished(record.raw_block(), L.shape)
   proof stored_records_fit(@bytes, L.shape, @starts, @order.numbers, @records, @bytes.size)
@@ -250,11 +253,11 @@ pub fn Store.delete(edit self, number: Int) fails NoRecord {
   size = @read(number).bytes.size
   @order.remove(u32(number))
   @padded_total -= padded(size, L.shape)
-  @is_compact = false
+  @is_edited = true
   @records = proof_only(@records.without(at))
 }
 
-inline fn Store.check(self, number: Int) fails NoRecord {
+inline fn Store.check_has_record(self, number: Int) fails NoRecord {
   if not @order.has(number) { fail NoRecord { number } }
 }
 
@@ -265,6 +268,12 @@ inline fn Store.record(self, number: Int) -> Finished<L> {
 
   proof finished.whole_record_is_found(@bytes, L.shape, @starts[number], @record_of(number))
   Finished<L>.at(@bytes, @starts[number]) catch _ { panic("a store holds only whole records") }
+}
+
+// Whether a record that ends here is at the store's end. It needn't end the bytes, since taking
+// back leaves the padding that came before the records that it cut off.
+inline fn Store.has_only_padding_after(self, end: Size) -> Bool {
+  @bytes.size <= padded(end, L.shape)
 }
 
 inline fn stored_at(bytes: [u8], shape: Shape, start: Size) -> [u8] {

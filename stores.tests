@@ -48,7 +48,7 @@ fn is_same(store: Store<Instruction>, other: Store<Instruction>) -> Bool {
   store.bytes == other.bytes
     and store.starts == other.starts
     and store.padded_total == other.padded_total
-    and store.is_compact == other.is_compact
+    and store.is_edited == other.is_edited
     and store.stacked_from == other.stacked_from
     and store.save() == other.save()
 }
@@ -321,7 +321,7 @@ fn expect_match(store: Store<Instruction>, model: Model) {
   expect store.walk() == numbers and store.count() == numbers.size
   expect store.next_number() == model.next_number
   expect store.last() == numbers.last() and store.compacted_size() == model.list().size
-  if store.is_compact { expect store.as_list() == model.list() }
+  if not store.is_edited { expect store.as_list() == model.list() }
   for at, entry in model.entries {
     found = store.read(entry.number)
     expect found.bytes == listed([entry.record])

@@ -16,21 +16,21 @@ pub fn Store.compacted_size(self) -> Size {
 // Returns the records as a plain list, for `Finished.each`. After any change but `add`, that needs
 // a call of `compact`.
 pub inline fn Store.as_list(self) -> [u8] fails NotCompacted {
-  claim succeeds == @is_compact
+  claim fails == @is_edited
   claim if succeeds { result == @list() }
 
-  if not @is_compact { fail NotCompacted {} }
+  if @is_edited { fail NotCompacted {} }
   @bytes
 }
 
 // Closes the gaps, and puts the records' bytes in their order. It copies them to a new list, and
 // frees the old one.
 pub fn Store.compact(edit self) {
-  claim @is_compact and @bytes == (old self).list() and @agrees_with(old self)
+  claim not @is_edited and @bytes == (old self).list() and @agrees_with(old self)
   claim never panics
   claim terminates
 
-  if @is_compact { return }
+  if not @is_edited { return }
 
   var list = List<u8>(), next = @order.first()
   list.reserve_exact(@compacted_size())
@@ -58,6 +58,6 @@ pub fn Store.compact(edit self) {
 
   proof end_to_end_size(@records, L.shape)
   @bytes = list
-  @is_compact = true
+  @is_edited = false
   @stacked_from = @starts.size
 }

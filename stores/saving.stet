@@ -59,7 +59,7 @@ pub fn Store.save(self) -> List<u8> {
 
 // Makes a compact store from what `save` returned. The bytes may come from anywhere.
 pub fn Store.load(saved: [u8]) -> Store<L> fails Unloadable {
-  claim if succeeds { result.is_saved_as(saved) and result.is_compact }
+  claim if succeeds { result.is_saved_as(saved) and not result.is_edited }
   claim every original: Store<L> {
     if original.is_saved_as(saved) { succeeds }
   }
@@ -117,7 +117,7 @@ pub fn Store.load(saved: [u8]) -> Store<L> fails Unloadable {
     starts,
     order,
     padded_total: padded(end, L.shape),
-    is_compact: true,
+    is_edited: false,
     stacked_from: given,
     records: proof_only(records),
   }

@@ -7,7 +7,7 @@ part of stores
 // was given, the store then ends where the oldest of them started.
 pub fn Store.take_back(edit self, from: Int) -> ignorable Size fails NumberOutOfRange {
   claim succeeds == (0 <= from <= (old self).next_number())
-  claim if fails or result == 0 { identical(self, old self) } else { not @is_compact }
+  claim if fails or result == 0 { identical(self, old self) } else { @is_edited }
   claim if succeeds {
     @was_taken_back_from(old self, from)
       and result == (old self).numbers().count(number => number >= from)
@@ -22,7 +22,7 @@ pub fn Store.take_back(edit self, from: Int) -> ignorable Size fails NumberOutOf
   spec var lowest = Int(@next_number())
   while @order.highest() is some(number) and number >= from {
     invariant from <= lowest and @was_taken_back_from(old self, lowest)
-    invariant if @count() == old_count { identical(self, old self) } else { not @is_compact }
+    invariant if @count() == old_count { identical(self, old self) } else { @is_edited }
 
     // Each pass removes a record, so none is spent on a number that's already gone.
     decreases @count()
@@ -53,7 +53,7 @@ fn Store.take_back_newest(edit self, number: Int) {
     if @has(other) { @record_of(other) == (old self).record_of(other) }
   }
 
-  claim @starts == old @starts and @stacked_from == old @stacked_from and not @is_compact
+  claim @starts == old @starts and @stacked_from == old @stacked_from and @is_edited
   claim @size() <= (old self).size()
   claim if number >= @stacked_from { @size() == (old self).start_of(number) }
   claim never panics
