@@ -115,7 +115,7 @@ pub inline fn Store.read(self, number: Int) -> Finished<L> fails NoRecord {
   claim never panics
 
   @check_has_record(number)
-  @record(number)
+  stored_at<L>(@bytes, @starts[number])
 }
 
 // Returns how many bytes the records take, with the gaps that edits have left.
@@ -261,25 +261,16 @@ inline fn Store.check_has_record(self, number: Int) fails NoRecord {
   if not @order.has(number) { fail NoRecord { number } }
 }
 
-inline fn Store.record(self, number: Int) -> Finished<L> {
-  require @order.has(number)
-  claim result.bytes == @record_of(number) and result.start == @start_of(number)
-  claim never panics
-
-  proof finished.whole_record_is_found(@bytes, L.shape, @starts[number], @record_of(number))
-  Finished<L>.at(@bytes, @starts[number]) catch _ { panic("a store holds only whole records") }
-}
-
 // Whether a record that ends here is at the store's end. It needn't end the bytes, since taking
 // back leaves the padding that came before the records that it cut off.
 inline fn Store.has_only_padding_after(self, end: Size) -> Bool {
   @bytes.size <= padded(end, L.shape)
 }
 
-inline fn stored_at(bytes: [u8], shape: Shape, start: Size) -> [u8] {
-  from bytes
-
-  finished.record_at(bytes, shape, start) catch _ { panic("a store holds only whole records") }
+// Returns the record that a store's bytes have at one of its starts. This isn't a method, since
+// `compact` needs it while the store is partly changed.
+inline fn stored_at<L: Layout>(bytes: [u8], start: Size) -> Finished<L> {
+  Finished<L>.at(bytes, start) catch _ { panic("a store holds only whole records") }
 }
 
 inline fn padded(size: Size, shape: Shape) -> Size { align_up(size, shape.align) }

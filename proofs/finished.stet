@@ -96,8 +96,11 @@ internal proof fn squeezed_is_finished(block: [u8], shape: Shape) {
 
 // A whole record is found wherever it's stored at an aligned start.
 internal proof fn whole_record_is_found(bytes: [u8], shape: Shape, start: Size, record: [u8]) {
+  about holds_record(bytes, shape, start), appears_at(bytes, record, start)
+
   require is_whole(record, shape), appears_at(bytes, record, start)
   require shapes.is_multiple(start, shape.align)
+
   claim holds_record(bytes, shape, start) and stated_size(bytes[start..], shape) == record.size
 
   headers.counts_decide_sizes(record, bytes[start..], shape, shape.counts_end())

@@ -9,7 +9,7 @@ pub fn Store.compacted_size(self) -> Size {
 
   last = @order.last() else return 0
   proof end_to_end_size(@records, L.shape)
-  size = @record(last).bytes.size
+  size = stored_at<L>(@bytes, @starts[last]).bytes.size
   @padded_total - padded(size, L.shape) + size
 }
 
@@ -45,12 +45,9 @@ pub fn Store.compact(edit self) {
 
     decreases @records.size - done
 
-    proof finished.whole_record_is_found(@bytes, L.shape, @starts[number], @records[done])
-    record = stored_at(@bytes, L.shape, @starts[number])
+    record = stored_at<L>(@bytes, @starts[number]).bytes
     prove record == @records[done]
-    list.grow_to(padded(list.size, L.shape), 0)
-    @starts[number] = list.size
-    list.extend(record)
+    @starts[number] = append_record(edit list, 0, record, L.shape)
     next = @order.after(number)
     proof one_more_record(@records, L.shape, done)
     spec done += 1
@@ -60,4 +57,19 @@ pub fn Store.compact(edit self) {
   @bytes = list
   @is_edited = false
   @stacked_from = @starts.size
+}
+
+// Lays a record after the others in a list that begins at `list_start`, and returns its offset in
+// that list. `compact` and `save` share this step, but only `compact` can keep the new offsets, so
+// each walks the order for itself.
+inline fn append_record(
+  edit bytes: List<u8>,
+  list_start: Size,
+  record: [u8],
+  shape: Shape,
+) -> ignorable Size {
+  bytes.grow_to(list_start + padded(bytes.size - list_start, shape), 0)
+  start = bytes.size - list_start
+  bytes.extend(record)
+  start
 }

@@ -44,8 +44,7 @@ pub fn Store.save(self) -> List<u8> {
     invariant saved == header + end_to_end(@records[..done], L.shape)
     decreases @records.size - done
 
-    saved.grow_to(list_start + padded(saved.size - list_start, L.shape), 0)
-    saved.extend(@record(number).bytes)
+    append_record(edit saved, list_start, stored_at<L>(@bytes, @starts[number]).bytes, L.shape)
     next = @order.after(number)
     proof one_more_record(@records, L.shape, done)
     spec done += 1
