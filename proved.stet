@@ -430,9 +430,12 @@ pub type TryStep<L: Layout> = add(Record<L>) | add_before(Int, Record<L>) | take
 
 // Takes a step, and carries on if it's refused.
 fn take_step<L: Layout>(edit store: Store<L>, step: TryStep<L>) {
-  claim match step {
-    :take_back(from) => identical(store, old store) or store.was_taken_back_from(old store, from)
-    else => identical(store, old store) or store.has_one_more_than(old store)
+  spec before = old store
+  claim identical(store, before) or match step {
+    :add(record) => store.was_added_to(before, before.count(), before.next_number(), record)
+    :add_before(number, record) =>
+      store.was_added_to(before, before.place_of(number), before.next_number(), record)
+    :take_back(from) => store.was_taken_back_from(before, from)
   }
 
   match step {
@@ -452,10 +455,10 @@ fn take_step<L: Layout>(edit store: Store<L>, step: TryStep<L>) {
 // the store where the oldest removed record started. Returns the store from just before that call.
 pub fn bytes_come_back<L: Layout>(edit store: Store<L>, steps: [TryStep<L>]) -> Store<L>
     fails NumberOutOfRange {
-  claim succeeds and every oldest: Int {
-    if result.is_oldest_from(oldest, (old store).next_number()) {
-      store.size() == result.start_of(oldest)
-    }
+  claim succeeds
+  claim if succeeds {
+    oldest = result.oldest_from((old store).next_number())
+    if result.has(oldest) { store.size() == result.start_of(oldest) }
   }
 
   from = store.next_number()
@@ -499,8 +502,13 @@ pub fn try_and_take_back<L: Layout>(edit store: Store<L>, steps: [TryStep<L>])
     if step is :take_back(inner) and inner < from { continue }  // That wouldn't be inside the try.
     spec earlier = store
     take_step(edit store, step)
-    proof if step is not :take_back(_) and not identical(store, earlier) {
-      stores.try_adds(before, earlier, store)
+    proof if not identical(store, earlier) {
+      match step {
+        :add(record) => stores.try_adds(before, earlier, store, earlier.count(), record)
+        :add_before(number, record) =>
+          stores.try_adds(before, earlier, store, earlier.place_of(number), record)
+        :take_back(inner) => stores.try_takes_back(before, earlier, store, inner)
+      }
     }
   }
 
@@ -552,7 +560,7 @@ pub fn try_inlining<L: Layout>(
       record.reopen(store.read(number))
       spec earlier = store
       store.add_before(call, record)
-      proof stores.try_adds(old store, earlier, store)
+      proof stores.try_adds(old store, earlier, store, earlier.place_of(call), record)
     }
 
     if store.size() - old_size <= max_bytes {

@@ -3,12 +3,18 @@ part of stores
 
 internal proof fn try_begins<L: Layout>(store: Store<L>) { claim store.is_trying(store) }
 
-internal proof fn try_adds<L: Layout>(began: Store<L>, before: Store<L>, after: Store<L>) {
-  require before.is_trying(began), after.has_one_more_than(before)
+internal proof fn try_adds<L: Layout>(
+  began: Store<L>,
+  before: Store<L>,
+  after: Store<L>,
+  at: Int,
+  record: Record<L>,
+) {
+  require before.is_trying(began), after.was_added_to(before, at, before.next_number(), record)
   claim after.is_trying(began)
 
   (from, added) = (began.next_number(), before.next_number())
-  at = after.place_of(added)
+  prove after.numbers().without(at) == before.numbers()
   prove every number: Int { after.has(number) == (before.has(number) or number == added) }
   prove every number: Int {
     if before.has(number) { after.record_of(number) == before.record_of(number) }
@@ -37,7 +43,7 @@ internal proof fn try_takes_back<L: Layout>(
     prove after.oldest_from(from) == oldest
   } else {
     prove not after.has(after.oldest_from(from))
-    prove if before.has(oldest) { before.is_oldest_from(oldest, inner) }
+    prove if before.has(oldest) { before.oldest_from(inner) == oldest }
     if not before.has(oldest) {
       prove every number in before.numbers() { before.has(number) and number < inner }
       filter_all(before.numbers(), number => number < inner)

@@ -33,7 +33,7 @@ internal spec fn Store.agrees_with(self, other: Store<L>) -> Bool {
 }
 
 // Whether this is the store `before`, with a record added at a place under the next number.
-spec fn Store.was_added_to(
+internal spec fn Store.was_added_to(
   self,
   before: Store<L>,
   at: Int,
@@ -52,6 +52,7 @@ spec fn Store.was_added_to(
 
 // Whether this is the store `before`, without its records from a number on.
 internal spec fn Store.was_taken_back_from(self, before: Store<L>, from: Int) -> Bool {
+  oldest = before.oldest_from(from)
   @numbers() == before.numbers().filter(number => number < from)
     and @starts == before.starts
     and @stacked_from == before.stacked_from
@@ -61,14 +62,16 @@ internal spec fn Store.was_taken_back_from(self, before: Store<L>, from: Int) ->
     })
     and @size() <= before.size()
     and (@size() == before.size() or @count() < before.count())
-    and every oldest in @stacked_from..@next_number() {
-      if before.is_oldest_from(oldest, from) { @size() == before.start_of(oldest) }
-    }
+    and if before.has(oldest) and oldest >= @stacked_from { @size() == before.start_of(oldest) }
 }
 
-// Whether a record has the lowest number of those from `from` on.
-internal spec fn Store.is_oldest_from(self, number: Int, from: Int) -> Bool {
-  number >= from and @has(number) and every lower in from..number { not @has(lower) }
+// The lowest number from `from` on that names a record, or the next number if none does.
+internal spec fn Store.oldest_from(self, from: Int) -> Int {
+  decreases @next_number() - from
+  claim result >= from and every lower in from..result { not @has(lower) }
+  claim @has(result) or result >= @next_number()
+
+  if from >= @next_number() or @has(from) { from } else { @oldest_from(from + 1) }
 }
 
 // Whether every other record has the offset that it had.
@@ -78,30 +81,9 @@ spec fn Store.moved_only(self, before: Store<L>, number: Int) -> Bool {
   }
 }
 
+// Whether each record from this number on is known to lie after all those with lower numbers.
 internal spec fn Store.is_stacked_from(self, number: Int) -> Bool {
   @stacked_from <= number <= @next_number()
-}
-
-// Whether this is the store `before`, with some record added somewhere in its order.
-internal spec fn Store.has_one_more_than(self, before: Store<L>) -> Bool {
-  number = before.next_number()
-  at = @place_of(number)
-  @next_number() == number + 1
-    and @has(number)
-    and @numbers().without(at) == before.numbers()
-    and @records.without(at) == before.records
-    and @moved_only(before, number)
-    and @start_of(number) == rounded_up(before.size(), L.shape.align)
-    and @stacked_from == before.stacked_from
-}
-
-// The lowest number from `from` on that names a record, or the next number if none does.
-spec fn Store.oldest_from(self, from: Int) -> Int {
-  decreases @next_number() - from
-  claim result >= from and every lower in from..result { not @has(lower) }
-  claim @has(result) or result >= @next_number()
-
-  if from >= @next_number() or @has(from) { from } else { @oldest_from(from + 1) }
 }
 
 // Whether this store is in a try that began at `before`. The try's bytes begin at the first aligned
