@@ -1,5 +1,5 @@
 const readme: [u8] = embed "README.md"
-const source: [u8] = embed "proved.stet"
+const source: [u8] = embed "proved/tries.stet"
 
 // Returns the lines of `try_inlining`'s body, without those that are blank or only for the prover.
 fn steps_of_try(file: [u8]) -> List<Text> {
