@@ -53,36 +53,35 @@ pub fn change_other_records<L: Layout>(
 pub fn replace_at_end<L: Layout>(edit store: Store<L>, number: Int, records: [Record<L>])
     fails NoRecord {
   proved require store.is_at_end(number)
-  spec before = old store
-  claim succeeds and store.numbers() == before.numbers()
-  claim if records.last() is some(last) {
-    store.record_of(number) == last.squeezed()
-      and store.size() == before.start_of(number) + last.squeezed().size
-  }
-
-  claim every other: Int {
-    if before.has(other) {
-      store.start_of(other) == before.start_of(other)
-        and (other == number or store.record_of(other) == before.record_of(other))
-    }
-  }
+  claim succeeds and was_replaced_in_place(store, old store, number, records)
 
   for done, record in records {
-    invariant store.is_at_end(number) and store.numbers() == before.numbers()
-    invariant if done > 0 {
-      store.record_of(number) == records[done - 1].squeezed()
-        and store.size() == before.start_of(number) + records[done - 1].squeezed().size
-    }
+    invariant store.is_at_end(number)
+    invariant was_replaced_in_place(store, old store, number, records[..done])
 
-    invariant every other: Int {
+    store.replace(number, record)
+  }
+}
+
+// Whether a number names the last of these records, if there are any, and the store ends with it.
+// Every record has its old place and offset, and the others have their old bytes.
+spec fn was_replaced_in_place<L: Layout>(
+  store: Store<L>,
+  before: Store<L>,
+  number: Int,
+  records: [Record<L>],
+) -> Bool {
+  store.numbers() == before.numbers()
+    and (every other: Int {
       if before.has(other) {
         store.start_of(other) == before.start_of(other)
           and (other == number or store.record_of(other) == before.record_of(other))
       }
+    })
+    and if records.last() is some(last) {
+      store.record_of(number) == last.squeezed()
+        and store.size() == before.start_of(number) + last.squeezed().size
     }
-
-    store.replace(number, record)
-  }
 }
 
 // Adding at the end of a compact store gives the list that finishing the record onto its list

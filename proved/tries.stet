@@ -54,14 +54,7 @@ pub fn bytes_come_back<L: Layout>(edit store: Store<L>, steps: [TryStep<L>]) -> 
 pub fn try_and_take_back<L: Layout>(edit store: Store<L>, steps: [TryStep<L>])
     fails NumberOutOfRange {
   spec before = old store
-  claim succeeds and store.numbers() == before.numbers()
-  claim every number: Int {
-    if before.has(number) {
-      store.record_of(number) == before.record_of(number)
-        and store.start_of(number) == before.start_of(number)
-    }
-  }
-
+  claim succeeds and has_same_records(store, before)
   claim store.size()
     == if store.next_number() == before.next_number() {
       before.size()
