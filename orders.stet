@@ -236,22 +236,17 @@ inline fn link_in_order(edit links: [Links], listed: [u8]) -> Chain? {
 // Whether each number's flag is 0 if it's gone, and 1 if it isn't.
 inline fn flags_agree(flags: [u8], links: [Links]) -> Bool {
   require flags.size == links.size
-  claim result == are_flagged(links, flags, flags.size)
+  claim result == are_flagged(links, flags)
 
   // With no branch, this loop is vectorized.
   var differences = u8(0)
-  for number, flag in flags {
-    invariant (differences == 0) == are_flagged(links, flags, number)
-
-    differences |= flag ^ u8(not is_gone(links, number))
-  }
-
+  for number, flag in flags { differences |= flag ^ u8(not is_gone(links, number)) }
   differences == 0
 }
 
 // Marks each run of numbers whose flags are 0, and leaves the linked list as it is.
 inline fn mark_runs(edit links: [Links], flags: [u8], numbers: ProofOnly<List<u32>>) {
-  proved require links.size == flags.size <= max_numbers, are_flagged(links, flags, flags.size)
+  proved require links.size <= max_numbers, are_flagged(links, flags)
   proved require are_linked(links, numbers), are_others_gone(links, numbers)
   claim are_linked(links, numbers) and are_others_gone(links, numbers)
   claim are_runs_marked(links, links.size)
@@ -260,7 +255,7 @@ inline fn mark_runs(edit links: [Links], flags: [u8], numbers: ProofOnly<List<u3
   for number, flag in flags {
     invariant are_linked(links, numbers)
       and are_others_gone(links, numbers)
-      and are_flagged(links, flags, flags.size)
+      and are_flagged(links, flags)
 
     // A run is marked as far as it has been read, and marked again each time that it grows.
     invariant are_runs_marked(links, number)
@@ -318,10 +313,10 @@ spec fn are_others_gone(links: [Links], numbers: [u32]) -> Bool {
   }
 }
 
-// Whether each number below `end` has the flag 0 if it's gone, and 1 if it isn't.
-spec fn are_flagged(links: [Links], flags: [u8], end: Int) -> Bool {
-  end <= min(links.size, flags.size) and every number in 0..end {
-    flags[number] == if links[number].next == number { 0 } else { 1 }
+// Whether each number has the flag 0 if it's gone, and 1 if it isn't.
+spec fn are_flagged(links: [Links], flags: [u8]) -> Bool {
+  flags.size == links.size and every number, flag in flags {
+    flag == if links[number].next == number { 0 } else { 1 }
   }
 }
 
