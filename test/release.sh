@@ -12,7 +12,8 @@ cd "$folder"
 stet new . tool empty
 stet add "$package" local/trailing
 
-sed 's|^import trailing|import local/trailing|' "$package/test/instructions.stet" > src/instructions.stet
+sed 's|^import trailing|import local/trailing|' "$package/test/instructions.stet" \
+  > src/instructions.stet
 cat > src/main.stet <<END
 $advised
 
