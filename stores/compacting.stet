@@ -47,7 +47,8 @@ pub fn Store.compact(edit self) {
 
     record = stored_at<L>(@bytes, @starts[number]).bytes
     prove record == @records[done]
-    @starts[number] = append_record(edit list, 0, record, L.shape)
+    append_record(edit list, 0, record, L.shape)
+    @starts[number] = list.size - record.size
     next = @order.after(number)
     proof one_more_record(@records, L.shape, done)
     spec done += 1
@@ -59,17 +60,9 @@ pub fn Store.compact(edit self) {
   @stacked_from = @starts.size
 }
 
-// Lays a record after the others in a list that begins at `list_start`, and returns its offset in
-// that list. `compact` and `save` share this step, but only `compact` can keep the new offsets, so
-// each walks the order for itself.
-inline fn append_record(
-  edit bytes: List<u8>,
-  list_start: Size,
-  record: [u8],
-  shape: Shape,
-) -> ignorable Size {
+// Lays a record after the others in a list that begins at `list_start`. `compact` and `save` share
+// this step, but only `compact` changes the starts as it goes, so each walks the order for itself.
+inline fn append_record(edit bytes: List<u8>, list_start: Size, record: [u8], shape: Shape) {
   bytes.grow_to(list_start + padded(bytes.size - list_start, shape), 0)
-  start = bytes.size - list_start
   bytes.extend(record)
-  start
 }
