@@ -6,6 +6,24 @@ test "compacting puts the records in their order" {
   expect store.walk() == [3, 0, 2] and store.offsets() == [0, 16, 56] and store.size() == 72
 }
 
+test "compacting closes a gap, and moves a record that was added last to the front" {
+  var store = usual_store()
+  store.delete(1)
+  store.add_before(0, b())
+  store.compact()
+  expect store.walk() == [3, 0, 2] and store.offsets() == [0, 40, 72]
+  expect store.size() == 88 and store.save().size == 112
+}
+
+test "compacting pads between the records, and not after the last" {
+  var store = usual_store()
+  store.delete(2)
+  store.add(a())
+  store.compact()
+  expect store.walk() == [0, 1, 3] and store.offsets() == [0, 32, 72]
+  expect store.size() == 100 and store.save().size == 124
+}
+
 test "compacting can take more bytes, when another record becomes the last" {
   var store = store_of([c()])
   store.add_before(0, a())
