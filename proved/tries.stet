@@ -108,7 +108,7 @@ pub fn repeat_tries<L: Layout>(
   store.size() == size
 }
 
-// The try that README.md shows, which proved.tests compares with this one. Unless it pays, it
+// The try that README.md shows, which readme.tests compares with this one. Unless it pays, it
 // leaves none of its records behind, whichever step fails.
 pub fn try_inlining<L: Layout>(
   edit store: Store<L>,
